@@ -1,0 +1,27 @@
+# Notes
+
+## Open questions about the spec
+- **Is a position dirty while its transfer is under way?** Here it isn't: it has a third status,
+  `under_way`, and the next plan doesn't send it again unless it's written again or the transfer
+  fails. The mirror isn't up to date until the transfer is acknowledged.
+- **In what order do overlapping transfers reach a mirror?** A position that's written while it's
+  under way goes into the next plan, so two transfers can carry different values for it. The package
+  takes the order of the caller's reports as the order of arrival. If the older one is acknowledged
+  last, the position becomes dirty again.
+- **What has a failed transfer done to the mirror?** The package assumes the worst, that it may have
+  garbled its whole range. So the clean gaps that it bridged become dirty too.
+
+## Rules that must always hold
+1. A mirror that's called up to date holds exactly what the array holds.
+2. A plan covers every dirty position, with transfers that don't overlap, leave the array or exceed
+   the maximum length.
+3. No other set of transfers covers them for less, and a clean gap is bridged only when that pays.
+4. A write made after a transfer was planned stays dirty when that transfer is acknowledged.
+5. What a failed transfer carried is sent again.
+6. Writing an equal value dirties nothing.
+7. Planning for one mirror, or reporting on its transfers, never changes what another is owed.
+
+## Other rules
+- Among plans of equal cost, the one that sends the fewest items wins, and then the one with the
+  fewest transfers. A long run is cut into full transfers, with the remainder last.
+- A value that's changed and then changed back is still dirty.
