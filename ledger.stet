@@ -46,6 +46,8 @@ pub fn Ledger.mark_dirty(edit self, position: Size) {
   @dirty.add(position)
 }
 
+pub fn Ledger.mark_all_dirty(edit self) { _ = @dirty.add_range(0, @carriers.size) }
+
 // Covers the dirty positions, and puts them under way. The ranges' transfers take consecutive
 // numbers, from the `next_number` before the call.
 pub fn Ledger.plan(edit self, costs: Costs) -> Cover {
