@@ -14,10 +14,8 @@ pub module
 import ./ledger { Ledger, Outcome }
 import ./planner
 
-pub type Length = planner.Length
-
 pub type Cost = planner.Cost
-
+pub type Length = planner.Length
 pub type Costs = planner.Costs
 pub type Status = ledger.Status
 
@@ -70,12 +68,31 @@ pub fn DirtyArray.add_mirror(edit self, costs: Costs, is_up_to_date: Bool = fals
   mirror
 }
 
+// Forgets a mirror, along with any of its transfers that are under way.
+pub fn DirtyArray.remove_mirror(edit self, mirror: MirrorId) fails Problem {
+  if @mirrors.swap_remove(mirror) is none { fail :unknown_mirror }
+}
+
+// Dirties every position for one mirror, as when it has restarted and lost what it held.
+// Transfers that are under way still have to be reported on.
+pub fn DirtyArray.mark_all_dirty(edit self, mirror: MirrorId) fails Problem {
+  edit found = @mirrors.get(mirror) else fail :unknown_mirror
+  found.ledger.mark_all_dirty()
+}
+
 // Stores a value and dirties its position for every mirror, unless it equals the one that's there.
 pub fn DirtyArray.set(edit self, position: Int, take value: T) fails Problem {
   if not 0 <= position < @items.size { fail :out_of_range }
   if @items[position] == value { return }
   @items[position] = value
   for _, edit mirror in @mirrors { mirror.ledger.mark_dirty(position) }
+}
+
+// Sets the positions from `start` on. Only those whose values change become dirty, so you can write
+// a whole frame and have just the difference sent.
+pub fn DirtyArray.write(edit self, start: Int, values: [T]) fails Problem {
+  if not 0 <= start <= @items.size - values.size { fail :out_of_range }
+  for offset, value in values { @set(start + offset, value) }
 }
 
 // Returns the cheapest transfers that cover the mirror's dirty positions, and puts them under way.
@@ -123,4 +140,10 @@ pub fn DirtyArray.status(self, mirror: MirrorId, position: Int) -> Status fails 
 pub fn DirtyArray.is_up_to_date(self, mirror: MirrorId) -> Bool fails Problem {
   found = @mirrors.get(mirror) else fail :unknown_mirror
   found.ledger.is_up_to_date()
+}
+
+// Returns the tickets that haven't been reported on, oldest first. If a link drops, fail them all.
+pub fn DirtyArray.tickets_under_way(self, mirror: MirrorId) -> List<Ticket> fails Problem {
+  found = @mirrors.get(mirror) else fail :unknown_mirror
+  found.ledger.numbers_under_way().map(number => Ticket { mirror, number })
 }

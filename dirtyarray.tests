@@ -97,3 +97,51 @@ test "a ticket that was used can't settle a later transfer" {
   expect array.report_failure(ticket) fails :not_under_way
   expect array.status(mirror, 0) == :under_way
 }
+
+test "writing a slice dirties only what differs" {
+  var (array, mirror) = mirrored(8)
+  array.write(1, [5, 0, 0, 0, 0, 0, 6])
+  expect contents(array.plan(mirror)) == "1:[5] 7:[6]"
+}
+
+test "a slice that doesn't fit isn't written at all" {
+  var (array, mirror) = mirrored(4)
+  expect array.write(each(Int.min_value(), -1, 3, Int.max_value()), [1, 1]) fails :out_of_range
+  array.write(4, [])
+  expect array.items == [0, 0, 0, 0] and array.is_up_to_date(mirror)
+}
+
+test "a mirror that restarts is sent everything, whatever was under way" {
+  var (array, mirror) = mirrored(3)
+  array.set(1, 7)
+  ticket = array.plan(mirror).transfers[0].ticket
+  array.mark_all_dirty(mirror)
+  array.acknowledge(ticket)
+  expect contents(array.plan(mirror)) == "0:[0, 7, 0]"
+}
+
+test "the tickets under way are listed oldest first" {
+  var (array, mirror) = mirrored(12)
+  array.mark_all_dirty(mirror)
+  tickets = array.plan(mirror).transfers.map(transfer => transfer.ticket)
+  array.acknowledge(tickets[0])
+  expect array.tickets_under_way(mirror) == tickets[1..]
+}
+
+test "a removed mirror isn't mistaken for a later one" {
+  var (array, removed) = mirrored(4)
+  array.set(0, 1)
+  ticket = array.plan(removed).transfers[0].ticket
+  array.remove_mirror(removed)
+  later = array.add_mirror(costs)
+  _ = array.plan(later)
+  expect array.acknowledge(ticket) fails :unknown_mirror
+  expect array.report_failure(ticket) fails :unknown_mirror
+  expect array.plan(removed) fails :unknown_mirror
+  expect array.status(removed, 0) fails :unknown_mirror
+  expect array.is_up_to_date(removed) fails :unknown_mirror
+  expect array.tickets_under_way(removed) fails :unknown_mirror
+  expect array.mark_all_dirty(removed) fails :unknown_mirror
+  expect array.remove_mirror(removed) fails :unknown_mirror
+  expect array.tickets_under_way(later).size == 1
+}

@@ -40,6 +40,8 @@ pub fn Ledger.status(self, position: Size) -> Status {
 
 pub fn Ledger.is_up_to_date(self) -> Bool { @under_way.is_empty() and @dirty.is_empty() }
 
+pub fn Ledger.numbers_under_way(self) -> List<Size> { @under_way.keys().sorted() }
+
 pub fn Ledger.mark_dirty(edit self, position: Size) {
   require position < @carriers.size
 
