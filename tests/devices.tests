@@ -1,0 +1,188 @@
+// Drives the package as a user would, against pretend devices. Their transfers arrive in any order,
+// and one that fails garbles its whole range.
+import dirtyarray { Costs, DirtyArray, MirrorId, Status, Ticket, Transfer }
+
+const size = 10
+const garbage = -1
+
+// There are few of each, so that steps often meet.
+type Position = Int where 0 <= it < size
+type Value = Int where 0 <= it <= 2
+type Which = Int where 0 <= it <= 1
+
+type Step =
+  | set(Position, Value)
+  | write(Position, List<Value>)
+  | plan(Which)
+  | deliver(Which, u8)
+  | garble(Which, u8)
+  | restart(Which)
+
+type Device { mirror: MirrorId, costs: Costs, cells: List<Int>, inbound: List<Transfer<Int>> = [] }
+type World { array: DirtyArray<Int>, expected: List<Int>, devices: List<Device> }
+
+fn World.new() -> World {
+  zeros = List.filled(size, 0)
+  var array = DirtyArray.new(zeros)
+  near = Costs { per_transfer: 2, per_item: 1, max_length: 3 }
+  far = Costs { per_transfer: 9, per_item: 1, max_length: 7 }
+  devices: List<Device> = [
+    Device { mirror: array.add_mirror(near), costs: near, cells: List.filled(size, garbage) },
+    Device { mirror: array.add_mirror(far, is_up_to_date: true), costs: far, cells: zeros },
+  ]
+
+  World { array, expected: zeros, devices }
+}
+
+fn World.statuses(self, which: Which) -> List<Status> {
+  var statuses = List<Status>()
+  for position in 0..size {
+    statuses.push(@array.status(@devices[which].mirror, position))
+  }
+
+  statuses
+}
+
+fn World.store(edit self, start: Position, values: [Int]) {
+  var wanted = [@statuses(0), @statuses(1)]
+  if values is [value] { @array.set(start, value) } else { @array.write(start, values) }
+  for offset, value in values {
+    if @expected[start + offset] == value { continue }
+    @expected[start + offset] = value
+    for edit statuses in wanted { statuses[start + offset] = :dirty }
+  }
+
+  expect [@statuses(0), @statuses(1)] == wanted
+}
+
+fn World.plan(edit self, which: Which) {
+  before = @statuses(which)
+  edit device = @devices[which]
+  plan = @array.plan(device.mirror)
+  var owed = before.map(status => status == :dirty), reached = 0, cost = 0
+  for transfer in plan.transfers {
+    end = transfer.start + transfer.values.size
+    expect reached <= transfer.start and transfer.values.size <= device.costs.max_length
+    expect transfer.values == @expected[transfer.start..end]
+    expect owed[transfer.start] and owed[end - 1]
+    owed[transfer.start..end].fill(false)
+    reached = end
+    cost += device.costs.per_transfer + device.costs.per_item * transfer.values.size
+    device.inbound.push(transfer)
+  }
+
+  expect not owed.has(true) and plan.cost == cost
+  expect @statuses(which)
+    == before.map(status => if status == :dirty { :under_way } else { status })
+}
+
+fn World.arrive(edit self, which: Which, pick: u8, is_intact: Bool) {
+  before = @statuses(which)
+  edit device = @devices[which]
+  if device.inbound.is_empty() { return }
+  transfer = device.inbound.remove(Int(pick) % device.inbound.size)
+  for offset, value in transfer.values {
+    device.cells[transfer.start + offset] = if is_intact { value } else { garbage }
+  }
+
+  if is_intact {
+    @array.acknowledge(transfer.ticket)
+  } else {
+    @array.report_failure(transfer.ticket)
+  }
+
+  for position, status in @statuses(which) {
+    is_inside = 0 <= position - transfer.start < transfer.values.size
+    if before[position] == :dirty or not is_inside { expect status == before[position] }
+  }
+}
+
+fn World.restart(edit self, which: Which) {
+  @devices[which].cells.fill(garbage)
+  @array.mark_all_dirty(@devices[which].mirror)
+}
+
+fn World.take_step(edit self, step: Step) {
+  before = [@statuses(0), @statuses(1)]
+  match step {
+    :set(position, value) => @store(position, [value])
+    :write(start, values) =>
+      @store(start, values.first_items(size - start).map(value => Int(value)))
+    :plan(which) => @plan(which)
+    :deliver(which, pick) => @arrive(which, pick, true)
+    :garble(which, pick) => @arrive(which, pick, false)
+    :restart(which) => @restart(which)
+  }
+
+  if step is :plan(which) | :deliver(which, _) | :garble(which, _) | :restart(which) {
+    expect @statuses(1 - which) == before[1 - which]
+  }
+
+  expect @array.items == @expected
+  for which, device in @devices {
+    statuses = @statuses(which)
+    for position, status in statuses {
+      if status == :clean { expect device.cells[position] == @expected[position] }
+    }
+
+    is_settled = device.inbound.is_empty() and statuses.all(status => status == :clean)
+    expect @array.is_up_to_date(device.mirror) == is_settled
+    expect @array.tickets_under_way(device.mirror) == device.inbound.map(sent => sent.ticket)
+  }
+}
+
+fn World.deliver_in_order(edit self, which: Which) {
+  while not @devices[which].inbound.is_empty() { @take_step(:deliver(which, 0)) }
+}
+
+// One more plan has to be enough, as long as the transfers arrive intact and in order.
+fn World.expect_to_catch_up(edit self) {
+  for which in 0..2 {
+    @deliver_in_order(which)
+    @take_step(:plan(which))
+    @deliver_in_order(which)
+    expect @array.is_up_to_date(@devices[which].mirror) and @devices[which].cells == @expected
+  }
+}
+
+test "whatever happens, a clean position is right and every device catches up" (steps: List<Step>) {
+  var world = World.new()
+  for step in steps { world.take_step(step) }
+  world.expect_to_catch_up()
+}
+
+test "a link that keeps its order needs nothing resent" (rounds: List<(List<Value>, Bool)>) {
+  var world = World.new()
+  for (frame, is_keeping_up) in rounds {
+    world.take_step(:write(0, frame))
+    world.take_step(:plan(1))
+    if is_keeping_up { world.take_step(:deliver(1, 0)) }
+  }
+
+  world.deliver_in_order(1)
+  expect world.array.is_up_to_date(world.devices[1].mirror)
+}
+
+test "three overlapping transfers can end in any order and any way" {
+  var world = World.new()
+  for _ in 0..3 {
+    world.take_step(:set(each(0, 2), each(0, 1)))
+    world.take_step(:write(1, [world.expected[1] % 2 + 1]))
+    world.take_step(:plan(1))
+  }
+
+  for left in reverse 1..=3 {
+    pick = u8(each(0..left))
+    world.take_step(if each(true, false) { :deliver(1, pick) } else { :garble(1, pick) })
+  }
+
+  world.expect_to_catch_up()
+}
+
+test "tickets can be the keys of a Map" {
+  var array = DirtyArray<Int>.new([1, 2])
+  mirror = array.add_mirror(Costs { per_transfer: 1, per_item: 1, max_length: 1 })
+  starts: Map<Ticket, Size> =
+    Map.of(array.plan(mirror).transfers, sent => (sent.ticket, sent.start))
+  expect array.tickets_under_way(mirror).map(ticket => starts[ticket]) == [0, 1]
+}
