@@ -1,0 +1,31 @@
+// Times a 4K frame of 32-bit pixels with three mirrors, as more and more of it changes.
+import dirtyarray { Costs, DirtyArray, MirrorId }
+import random
+
+const pixel_count = 3840 * 2160
+const costs = Costs { per_transfer: 40, per_item: 4, max_length: 1024 }
+
+// Brings a mirror up to date, and describes what that took.
+fn catch_up(edit frame: DirtyArray<u32>, mirror: MirrorId) -> Text {
+  started = Clock.monotonic()
+  plan = frame.plan(mirror)
+  planned = Clock.monotonic()
+  for transfer in plan.transfers { frame.acknowledge(transfer.ticket) }
+  acknowledged = Clock.monotonic()
+  if not frame.is_up_to_date(mirror) { panic("every transfer was acknowledged") }
+  "plan {planned - started}, acknowledge {acknowledged - planned}, {plan.transfers.size} transfers"
+}
+
+fn main() {
+  var frame = DirtyArray.new(List.filled(pixel_count, u32(0))), rng = random.new(1)
+  mirror = frame.add_mirror(costs)
+  for _ in 0..2 { _ = frame.add_mirror(costs) }
+  Console.print("every pixel: {catch_up(edit frame, mirror)}")
+
+  for count in [0, 1000, 100_000, 1_000_000, 10_000_000] {
+    started = Clock.monotonic()
+    for _ in 0..count { frame.set(rng.below(pixel_count), u32(rng.below(1 << 32))) }
+    writing = Clock.monotonic() - started
+    Console.print("{count} scattered writes: set {writing}, {catch_up(edit frame, mirror)}")
+  }
+}

@@ -1,0 +1,33 @@
+// Mirrors a 4K frame, with patterns whose cheapest plans can be worked out by hand.
+import dirtyarray { Costs, DirtyArray, MirrorId }
+
+const size = 3840 * 2160
+
+// Carries out a plan, and returns true if it had this cost and left the device right.
+fn catches_up(edit frame: DirtyArray<u8>, mirror: MirrorId, edit device: [u8], cost: Int) -> Bool {
+  plan = frame.plan(mirror)
+  for transfer in reverse plan.transfers {
+    for offset, value in transfer.values { device[transfer.start + offset] = value }
+    frame.acknowledge(transfer.ticket)
+  }
+
+  plan.cost == cost and frame.is_up_to_date(mirror) and device == frame.items
+}
+
+fn main() {
+  var frame = DirtyArray.new(List.filled(size, u8(1))), device = List.filled(size, u8(0))
+  mirror = frame.add_mirror(Costs { per_transfer: 6, per_item: 1, max_length: 1024 })
+  if not catches_up(edit frame, mirror, edit device, size / 1024 * 6 + size) {
+    panic("the whole frame goes in full transfers")
+  }
+
+  for position in 0..size by 2 { frame.set(position, 2) }
+  if not catches_up(edit frame, mirror, edit device, size / 1024 * (6 + 1023)) {
+    panic("gaps of one are bridged as far as a transfer reaches")
+  }
+
+  for position in 0..size by 8 { frame.set(position, 3) }
+  if not catches_up(edit frame, mirror, edit device, size / 8 * (6 + 1)) {
+    panic("gaps of seven aren't bridged, which makes a million transfers")
+  }
+}
