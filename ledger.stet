@@ -20,6 +20,9 @@ pub type Ledger {
   // Transfers are numbered in the order in which they're planned.
   pub readonly next_number: Size,
 }
+  claim every position: Int {
+    if @dirty.has(position) { 0 <= position < @carriers.size }
+  }
 
 // Returns the ledger of a mirror that's up to date.
 pub fn Ledger.new(size: Size) -> Ledger {

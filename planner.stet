@@ -1,5 +1,7 @@
 // Finds the cheapest set of ranges that covers some positions.
 
+part proofs/planner
+
 pub type Cost = Int where it >= 0
 pub type Length = Int where it >= 1
 
@@ -12,6 +14,38 @@ pub data Range { start: Size, end: Size } where start < end
 
 // The cost is an i128 so that no costs are too large to add up.
 pub data Cover { ranges: List<Range>, cost: i128 }
+
+pub spec fn is_ascending(positions: [Size]) -> Bool {
+  every j in 0..positions.size {
+    every i in 0..j { positions[i] < positions[j] }
+  }
+}
+
+pub spec fn covers(ranges: [Range], position: Int) -> Bool {
+  any range in ranges { range.start <= position < range.end }
+}
+
+pub spec fn are_short_enough(ranges: [Range], costs: Costs) -> Bool {
+  every range in ranges { range.end - range.start <= costs.max_length }
+}
+
+pub spec fn are_in_order(ranges: [Range]) -> Bool {
+  every j in 0..ranges.size {
+    every i in 0..j { ranges[i].end <= ranges[j].start }
+  }
+}
+
+// The range starts and ends on one of the positions.
+pub spec fn is_tight(range: Range, positions: [Size]) -> Bool {
+  (any position in positions { position == range.start })
+    and any position in positions { position == range.end - 1 }
+}
+
+pub spec fn price(length: Int, costs: Costs) -> Int { costs.per_transfer + costs.per_item * length }
+
+pub spec fn total_cost(ranges: [Range], costs: Costs) -> Int {
+  ranges.sum(range => price(range.end - range.start, costs))
+}
 
 // What a cover adds up to. The fields are in the order in which covers are compared, so a gap that
 // saves nothing isn't bridged, and a run isn't split for no reason.
@@ -39,32 +73,103 @@ fn Opening.closed_at(self, end: Int, costs: Costs) -> Tally {
 // and the best cut may be in the middle of a run. So this finds the best cover of each prefix of
 // the positions, from those of the shorter prefixes. It takes linear time.
 pub fn cheapest_cover(positions: [Size], costs: Costs) -> Cover {
+  proved require is_ascending(positions) and every position in positions { position < 1 << 48 }
+  claim every position in positions { covers(result.ranges, position) }
+  claim are_short_enough(result.ranges, costs) and are_in_order(result.ranges)
+  claim every range in result.ranges { is_tight(range, positions) }
+  claim result.cost == total_cost(result.ranges, costs)
+
+  // No other ranges do the job for less, even ones that overlap.
+  claim every other: List<Range> {
+    if are_short_enough(other, costs)
+        and (every position in positions { covers(other, position) }) {
+      result.cost <= total_cost(other, costs)
+    }
+  }
+
   // The openings that are in reach, best first. Growing a range adds the same to each of them, so
   // one that's no better than a later one can be dropped for good.
   var openings = Deque<Opening>()
   var best = Tally { cost: 0, items: 0, transfers: 0 }
   var last_starts = List<Size>()
+
+  // least[n] is the best cost for the first n positions, a lower rank is a better opening, and the
+  // positions before the index `reach` are too far back to open a range.
+  spec var least: List<Int> = [0]
+  spec var ranks: List<Int> = []
+  spec var reach = 0
   for index, position in positions {
+    invariant least.size == index + 1 and ranks.size == index and last_starts.size == index
+    invariant least[0] == 0 and best.cost == least[index] and 0 <= reach <= index
+    invariant every i in 0..index { ranks[i] == least[i] - costs.per_item * positions[i] }
+    invariant every i in 0..reach { positions[index - 1] + 1 - positions[i] > costs.max_length }
+    invariant are_true_to(openings.items(), positions, least, index)
+    invariant are_best_first(openings.items(), ranks, reach)
+    invariant after_last(openings.items(), reach) == index
+    invariant is_achieved(least, positions, last_starts, costs)
+    invariant is_unbeaten(least, positions, costs)
+
     end = position + 1
     newest = Opening { index, start: position, before: best }
     alone = newest.closed_at(end, costs)
+    spec rank = best.cost - costs.per_item * position
     while openings.last() is some(rival) and rival.closed_at(end, costs) >= alone {
+      invariant are_true_to(openings.items(), positions, least, index)
+      invariant are_best_first(openings.items(), ranks, reach)
+      invariant every i in after_last(openings.items(), reach)..index { rank <= ranks[i] }
+
       openings.pop_back()
     }
 
+    prove if openings.size > 0 { ranks[openings.items()[openings.size - 1].index] <= rank }
+    proof push_keeps_best_first(openings.items(), ranks, reach, newest, rank)
     openings.push_back(newest)
-    while end - openings[0].start > costs.max_length { openings.pop_front() }
+    spec ranks = ranks + [rank]
+    while end - openings[0].start > costs.max_length {
+      invariant openings.size > 0 and after_last(openings.items(), reach) == index + 1
+      invariant 0 <= reach <= index
+      invariant every i in 0..reach { end - positions[i] > costs.max_length }
+      invariant are_true_to(openings.items(), positions, least, index + 1)
+      invariant are_best_first(openings.items(), ranks, reach)
+
+      spec reach = openings.items()[0].index + 1
+      openings.pop_front()
+    }
+
     best = openings[0].closed_at(end, costs)
+    prove every i in reach..=index { ranks[openings.items()[0].index] <= ranks[i] }
+    prove every i in reach..=index { best.cost <= least[i] + price(end - positions[i], costs) }
     last_starts.push(openings[0].index)
+    spec least = least + [best.cost]
   }
 
-  Cover { ranges: trace_back(positions, last_starts), cost: best.cost }
+  prove every other: List<Range> {
+    if are_short_enough(other, costs)
+        and (every position in positions { covers(other, position) }) {
+      best.cost <= total_cost(other, costs)
+    }
+  } by {
+    no_cover_is_cheaper(least, positions, costs, other, positions.size)
+  }
+
+  ranges = trace_back(positions, last_starts)
+  proof traced_is_a_cover(positions, last_starts, costs, positions.size)
+  proof traced_cost_is_least(least, positions, last_starts, costs, positions.size)
+  Cover { ranges, cost: best.cost }
 }
 
 // last_starts[i] is the index at which the last range starts, in the best cover of positions[..=i].
 fn trace_back(positions: [Size], last_starts: [Size]) -> List<Range> {
+  proved require can_be_traced(positions, last_starts)
+  claim result == traced(positions, last_starts, positions.size)
+
   var ranges = List<Range>(), left = positions.size
   while left > 0 {
+    invariant left <= positions.size
+    invariant traced(positions, last_starts, left) + ranges.reversed()
+      == traced(positions, last_starts, positions.size)
+    decreases left
+
     first = last_starts[left - 1]
     ranges.push(Range { start: positions[first], end: positions[left - 1] + 1 })
     left = first
