@@ -1,6 +1,6 @@
 // Keeps track of what one mirror hasn't received. It deals in positions, and never sees a value.
 import bitset { BitSet }
-import ./planner { Costs, Cover, Range }
+import ./planner { Costs, Cover, Range, are_in_order, are_short_enough, covers, total_cost }
 
 // A dirty position goes into the next plan. One that's under way has its present value in a
 // transfer that hasn't been reported on. The mirror holds the present value of a clean one.
@@ -12,20 +12,43 @@ pub type Outcome = delivered | failed
 const no_transfer = 0
 
 pub type Ledger {
-  dirty: BitSet,
+  pub readonly dirty: BitSet,
   // For each position, the number of the last transfer that was planned while it was dirty. Unless
   // it's dirty again, that transfer and later ones have its present value, and older ones may not.
-  carriers: List<Size>,
-  under_way: Map<Size, Range>,
+  pub readonly carriers: List<Size>,
+  pub readonly under_way: Map<Size, Range>,
   // Transfers are numbered in the order in which they're planned.
   pub readonly next_number: Size,
 }
   claim every position: Int {
     if @dirty.has(position) { 0 <= position < @carriers.size }
   }
+  claim every number, range in @under_way {
+    no_transfer < number < @next_number and range.end <= @carriers.size
+  }
+  claim no_transfer < @next_number
+  claim every position, carrier in @carriers {
+    carrier < @next_number
+      and if @under_way.get(carrier) is some(range) { range.start <= position < range.end }
+  }
+
+pub spec fn Ledger.is_clean(self, position: Int) -> Bool {
+  0 <= position < @carriers.size
+    and not @dirty.has(position)
+    and not @under_way.has(@carriers[position])
+}
+
+pub spec fn covers_all(ranges: [Range], positions: BitSet) -> Bool {
+  every position: Int {
+    if positions.has(position) { covers(ranges, position) }
+  }
+}
 
 // Returns the ledger of a mirror that's up to date.
 pub fn Ledger.new(size: Size) -> Ledger {
+  claim result.carriers.size == size and result.under_way.is_empty()
+  claim every position in 0..size { result.is_clean(position) }
+
   Ledger {
     dirty: BitSet.new(),
     carriers: List.filled(size, no_transfer),
@@ -36,12 +59,19 @@ pub fn Ledger.new(size: Size) -> Ledger {
 
 pub fn Ledger.status(self, position: Size) -> Status {
   require position < @carriers.size
+  claim (result == :dirty) == @dirty.has(position) and (result == :clean) == @is_clean(position)
 
   if @dirty.has(position) { return :dirty }
   if @under_way.has(@carriers[position]) { :under_way } else { :clean }
 }
 
-pub fn Ledger.is_up_to_date(self) -> Bool { @under_way.is_empty() and @dirty.is_empty() }
+pub fn Ledger.is_up_to_date(self) -> Bool {
+  claim if result {
+    every position in 0..@carriers.size { @is_clean(position) }
+  }
+
+  @under_way.is_empty() and @dirty.is_empty()
+}
 
 pub fn Ledger.numbers_under_way(self) -> List<Size> { @under_way.keys().sorted() }
 
@@ -51,14 +81,95 @@ pub fn Ledger.mark_dirty(edit self, position: Size) {
   @dirty.add(position)
 }
 
-pub fn Ledger.mark_all_dirty(edit self) { _ = @dirty.add_range(0, @carriers.size) }
+pub fn Ledger.mark_all_dirty(edit self) {
+  claim every position in 0..@carriers.size { @dirty.has(position) }
+
+  _ = @dirty.add_range(0, @carriers.size)
+}
 
 // Covers the dirty positions, and puts them under way. The ranges' transfers take consecutive
 // numbers, from the `next_number` before the call.
 pub fn Ledger.plan(edit self, costs: Costs) -> Cover {
-  cover = planner.cheapest_cover(@dirty.list(), costs)
-  for range in cover.ranges {
+  spec before = old self
+
+  claim every position: Int { not @dirty.has(position) }
+  claim covers_all(result.ranges, before.dirty)
+  claim are_short_enough(result.ranges, costs) and are_in_order(result.ranges)
+  claim every range in result.ranges {
+    before.dirty.has(range.start)
+      and before.dirty.has(range.end - 1)
+      and range.end <= @carriers.size
+  }
+
+  claim result.cost == total_cost(result.ranges, costs)
+  claim every other: List<Range> {
+    if are_short_enough(other, costs) and covers_all(other, before.dirty) {
+      result.cost <= total_cost(other, costs)
+    }
+  }
+
+  claim @next_number == before.next_number + result.ranges.size
+  claim every index, range in result.ranges { @under_way.get(before.next_number + index) == range }
+  claim every number in 0..before.next_number {
+    @under_way.get(number) == before.under_way.get(number)
+  }
+
+  claim @carriers.size == before.carriers.size and every position, carrier in @carriers {
+    if before.dirty.has(position) {
+      carrier >= before.next_number and @under_way.has(carrier)
+    } else {
+      carrier == before.carriers[position]
+    }
+  }
+
+  positions = @dirty.list()
+  cover = planner.cheapest_cover(positions, costs)
+  prove every range in cover.ranges { @dirty.has(range.start) and @dirty.has(range.end - 1) }
+  prove covers_all(cover.ranges, @dirty)
+  for index, range in cover.ranges {
+    invariant @next_number == before.next_number + index and @carriers.size == before.carriers.size
+    invariant every position: Int {
+      if @dirty.has(position) {
+        before.dirty.has(position)
+          and every k in 0..index { not cover.ranges[k].start <= position < cover.ranges[k].end }
+      }
+    }
+
+    invariant every number, sent in @under_way {
+      no_transfer < number < @next_number and sent.end <= @carriers.size
+    }
+
+    invariant every k in 0..index { @under_way.get(before.next_number + k) == cover.ranges[k] }
+    invariant every number in 0..before.next_number {
+      @under_way.get(number) == before.under_way.get(number)
+    }
+
+    invariant every position, carrier in @carriers {
+      if before.dirty.has(position) and not @dirty.has(position) {
+        before.next_number <= carrier < @next_number
+          and @under_way.get(carrier) is some(sent)
+          and sent.start <= position < sent.end
+      } else {
+        carrier == before.carriers[position]
+      }
+    }
+
+    spec was_dirty = @dirty
+    spec carried = @carriers
     for position in range.start..range.end {
+      invariant every n: Int {
+        @dirty.has(n) == (was_dirty.has(n) and not range.start <= n < position)
+      }
+
+      invariant @carriers.size == carried.size and every n, carrier in @carriers {
+        carrier
+          == if was_dirty.has(n) and range.start <= n < position {
+            @next_number
+          } else {
+            carried[n]
+          }
+      }
+
       if @dirty.remove(position) { @carriers[position] = @next_number }
     }
 
@@ -71,8 +182,36 @@ pub fn Ledger.plan(edit self, costs: Costs) -> Cover {
 
 // Records how a transfer ended. Returns false, and changes nothing, if it isn't under way.
 pub fn Ledger.report(edit self, number: Size, outcome: Outcome) -> Bool {
+  spec before = old self
+
+  claim result == before.under_way.has(number)
+  claim if not result { identical(self, before) }
+  claim @carriers == before.carriers and @next_number == before.next_number
+  claim not @under_way.has(number)
+  claim every other: Size {
+    other == number or @under_way.get(other) == before.under_way.get(other)
+  }
+
+  claim if before.under_way.get(number) is some(sent) {
+    every position, carrier in @carriers {
+      @dirty.has(position)
+        == (before.dirty.has(position)
+          or (sent.start <= position < sent.end
+            and (outcome == :failed or number < carrier)
+            and not @under_way.has(carrier)))
+    }
+  }
+
   range = @under_way.swap_remove(number) else return false
   for position in range.start..range.end {
+    invariant every n: Int {
+      @dirty.has(n)
+        == (before.dirty.has(n)
+          or (range.start <= n < position
+            and (outcome == :failed or number < @carriers[n])
+            and not @under_way.has(@carriers[n])))
+    }
+
     carrier = @carriers[position]
     may_be_wrong = match outcome {
       :delivered => number < carrier
