@@ -12,7 +12,7 @@
 pub module
 
 import ./ledger { Ledger, Outcome }
-import ./planner
+import ./planner { Range }
 
 pub type Cost = planner.Cost
 pub type Length = planner.Length
@@ -52,6 +52,9 @@ pub type DirtyArray<T: Owned + Copy + Equal> {
   mirrors: Map<MirrorId, Mirror>,
   mirrors_added: Size,
 }
+  claim every id, mirror in @mirrors {
+    id.number < @mirrors_added and mirror.ledger.carriers.size == @items.size
+  }
 
 // Returns an array of these items, with no mirrors. Its size never changes.
 pub fn DirtyArray.new(take items: List<T>) -> DirtyArray<T> {
@@ -60,6 +63,13 @@ pub fn DirtyArray.new(take items: List<T>) -> DirtyArray<T> {
 
 // Adds a mirror. Every position starts dirty, unless you say that it already holds the items.
 pub fn DirtyArray.add_mirror(edit self, costs: Costs, is_up_to_date: Bool = false) -> MirrorId {
+  claim not (old @mirrors).has(result) and @mirrors.get(result)?.costs == costs
+  claim every position in 0..@items.size {
+    if is_up_to_date { @is_clean(result, position) } else { @is_dirty(result, position) }
+  }
+
+  claim @differs_only_in(result, old self)
+
   var fresh = Ledger.new(@items.size)
   if not is_up_to_date { fresh.mark_all_dirty() }
   mirror = MirrorId { number: @mirrors_added }
@@ -70,18 +80,31 @@ pub fn DirtyArray.add_mirror(edit self, costs: Costs, is_up_to_date: Bool = fals
 
 // Forgets a mirror, along with any of its transfers that are under way.
 pub fn DirtyArray.remove_mirror(edit self, mirror: MirrorId) fails Problem {
+  claim not @mirrors.has(mirror) and @differs_only_in(mirror, old self)
+
   if @mirrors.swap_remove(mirror) is none { fail :unknown_mirror }
 }
 
 // Dirties every position for one mirror, as when it has restarted and lost what it held.
 // Transfers that are under way still have to be reported on.
 pub fn DirtyArray.mark_all_dirty(edit self, mirror: MirrorId) fails Problem {
+  claim fails == not (old @mirrors).has(mirror)
+  claim if succeeds {
+    every position in 0..@items.size { @is_dirty(mirror, position) }
+  }
+
+  claim @differs_only_in(mirror, old self)
+
   edit found = @mirrors.get(mirror) else fail :unknown_mirror
   found.ledger.mark_all_dirty()
 }
 
 // Stores a value and dirties its position for every mirror, unless it equals the one that's there.
 pub fn DirtyArray.set(edit self, position: Int, take value: T) fails Problem {
+  claim fails == not 0 <= position < old @items.size
+  claim if fails or (old @items)[position] == old value { identical(self, old self) }
+  claim if succeeds { @has_written(position, [old value], old self) }
+
   if not 0 <= position < @items.size { fail :out_of_range }
   if @items[position] == value { return }
   @items[position] = value
@@ -91,18 +114,44 @@ pub fn DirtyArray.set(edit self, position: Int, take value: T) fails Problem {
 // Sets the positions from `start` on. Only those whose values change become dirty, so you can write
 // a whole frame and have just the difference sent.
 pub fn DirtyArray.write(edit self, start: Int, values: [T]) fails Problem {
+  claim fails == not 0 <= start <= old @items.size - values.size
+  claim if fails { identical(self, old self) } else { @has_written(start, values, old self) }
+
   if not 0 <= start <= @items.size - values.size { fail :out_of_range }
-  for offset, value in values { @set(start + offset, value) }
+  for offset, value in values {
+    invariant @has_written(start, values[..offset], old self)
+
+    @set(start + offset, value)
+  }
 }
 
 // Returns the cheapest transfers that cover the mirror's dirty positions, and puts them under way.
 // Each has to be passed to `acknowledge` or `report_failure`, since no later plan repeats it.
 pub fn DirtyArray.plan(edit self, mirror: MirrorId) -> Plan<T> fails Problem {
+  spec before = old self
+
+  claim fails == not before.mirrors.has(mirror)
+  claim @differs_only_in(mirror, before)
+  claim if succeeds {
+    before.is_served_by(mirror, result) and before.is_cheapest(mirror, result)
+  }
+
+  claim if succeeds {
+    every position in 0..@items.size { not @is_dirty(mirror, position) }
+  }
+
   edit found = @mirrors.get(mirror) else fail :unknown_mirror
   first_number = found.ledger.next_number
   cover = found.ledger.plan(found.costs)
   var transfers = List<Transfer<T>>()
   for index, range in cover.ranges {
+    invariant transfers.size == index and every k, transfer in transfers {
+      transfer.ticket.mirror == mirror
+        and transfer.ticket.number == first_number + k
+        and transfer.start == cover.ranges[k].start
+        and identical(transfer.values, @items[cover.ranges[k].start..cover.ranges[k].end])
+    }
+
     transfers.push(Transfer {
       ticket: Ticket { mirror, number: first_number + index },
       start: range.start,
@@ -116,12 +165,26 @@ pub fn DirtyArray.plan(edit self, mirror: MirrorId) -> Plan<T> fails Problem {
 // Records that a transfer has reached its mirror. If transfers from several plans are under way,
 // report on them in the order in which they got there, since the last to arrive wins.
 pub fn DirtyArray.acknowledge(edit self, ticket: Ticket) fails Problem {
+  claim fails == not (old self).is_under_way(ticket)
+  claim not @is_under_way(ticket) and @differs_only_in(ticket.mirror, old self)
+
+  // A write made after the transfer was planned stays dirty.
+  claim every position in 0..@items.size {
+    if (old self).is_dirty(ticket.mirror, position) { @is_dirty(ticket.mirror, position) }
+  }
+
   @report(ticket, :delivered)
 }
 
 // Records that a transfer has failed, and can no longer reach its mirror. It may have garbled any
 // of its range, so all of that becomes dirty, apart from what another transfer is still bringing.
 pub fn DirtyArray.report_failure(edit self, ticket: Ticket) fails Problem {
+  claim fails == not (old self).is_under_way(ticket)
+  claim not @is_under_way(ticket) and @differs_only_in(ticket.mirror, old self)
+  claim if (old self).range_of(ticket) is some(range) {
+    every position in range.start..range.end { not @is_clean(ticket.mirror, position) }
+  }
+
   @report(ticket, :failed)
 }
 
@@ -131,6 +194,12 @@ fn DirtyArray.report(edit self, ticket: Ticket, outcome: Outcome) fails Problem 
 }
 
 pub fn DirtyArray.status(self, mirror: MirrorId, position: Int) -> Status fails Problem {
+  claim succeeds == (@mirrors.has(mirror) and 0 <= position < @items.size)
+  claim if succeeds {
+    (result == :dirty) == @is_dirty(mirror, position)
+      and (result == :clean) == @is_clean(mirror, position)
+  }
+
   found = @mirrors.get(mirror) else fail :unknown_mirror
   if not 0 <= position < @items.size { fail :out_of_range }
   found.ledger.status(position)
@@ -138,6 +207,11 @@ pub fn DirtyArray.status(self, mirror: MirrorId, position: Int) -> Status fails 
 
 // Returns true if nothing is dirty and no transfer is under way, so the mirror holds the items.
 pub fn DirtyArray.is_up_to_date(self, mirror: MirrorId) -> Bool fails Problem {
+  claim succeeds == @mirrors.has(mirror)
+  claim if succeeds and result {
+    every position in 0..@items.size { @is_clean(mirror, position) }
+  }
+
   found = @mirrors.get(mirror) else fail :unknown_mirror
   found.ledger.is_up_to_date()
 }
@@ -146,4 +220,86 @@ pub fn DirtyArray.is_up_to_date(self, mirror: MirrorId) -> Bool fails Problem {
 pub fn DirtyArray.tickets_under_way(self, mirror: MirrorId) -> List<Ticket> fails Problem {
   found = @mirrors.get(mirror) else fail :unknown_mirror
   found.ledger.numbers_under_way().map(number => Ticket { mirror, number })
+}
+
+// The claims above are written in these terms, which are never compiled.
+
+pub spec fn DirtyArray.is_dirty(self, mirror: MirrorId, position: Int) -> Bool {
+  @mirrors.get(mirror) is some(found) and found.ledger.dirty.has(position)
+}
+
+pub spec fn DirtyArray.is_clean(self, mirror: MirrorId, position: Int) -> Bool {
+  @mirrors.get(mirror) is some(found) and found.ledger.is_clean(position)
+}
+
+pub spec fn DirtyArray.is_under_way(self, ticket: Ticket) -> Bool { @range_of(ticket) is not none }
+
+spec fn DirtyArray.range_of(self, ticket: Ticket) -> Range? {
+  found = try @mirrors.get(ticket.mirror)
+  try found.ledger.under_way.get(ticket.number)
+}
+
+spec fn DirtyArray.differs_only_in(self, mirror: MirrorId, before: DirtyArray<T>) -> Bool {
+  identical(@items, before.items) and every other: MirrorId {
+    other == mirror or identical(@mirrors.get(other), before.mirrors.get(other))
+  }
+}
+
+// The values that differ from the old items are stored, and dirty for every mirror. Nothing else
+// has changed.
+spec fn DirtyArray.has_written(self, start: Int, values: [T], before: DirtyArray<T>) -> Bool {
+  @items.size == before.items.size
+    and (every position, item in @items {
+      is_changed = before.would_change(position, start, values)
+      identical(item, if is_changed { values[position - start] } else { before.items[position] })
+    })
+    and every mirror: MirrorId {
+      @mirrors.has(mirror) == before.mirrors.has(mirror)
+        and if @mirrors.get(mirror) is some(now) and before.mirrors.get(mirror) is some(was) {
+          now.costs == was.costs
+            and now.ledger.has_same_transfers(was.ledger)
+            and every position in 0..@items.size {
+              now.ledger.dirty.has(position)
+                == (was.ledger.dirty.has(position) or before.would_change(position, start, values))
+            }
+        }
+    }
+}
+
+spec fn DirtyArray.would_change(self, position: Int, start: Int, values: [T]) -> Bool {
+  0 <= position < @items.size
+    and 0 <= position - start < values.size
+    and @items[position] != values[position - start]
+}
+
+// The transfers carry the present values of all the dirty positions, in order and within the limit.
+spec fn DirtyArray.is_served_by(self, mirror: MirrorId, plan: Plan<T>) -> Bool {
+  found = @mirrors.get(mirror) else return false
+  (every transfer in plan.transfers {
+    1 <= transfer.values.size <= found.costs.max_length
+      and transfer.start + transfer.values.size <= @items.size
+      and identical(transfer.values, @items[transfer.start..transfer.start + transfer.values.size])
+  })
+    and (every j, later in plan.transfers {
+      every i in 0..j {
+        plan.transfers[i].start + plan.transfers[i].values.size <= later.start
+      }
+    })
+    and every position in 0..@items.size {
+      if @is_dirty(mirror, position) {
+        any transfer in plan.transfers { 0 <= position - transfer.start < transfer.values.size }
+      }
+    }
+}
+
+// The plan costs what it says, and no ranges within the limit cover the dirty positions for less.
+spec fn DirtyArray.is_cheapest(self, mirror: MirrorId, plan: Plan<T>) -> Bool {
+  found = @mirrors.get(mirror) else return false
+  plan.cost == plan.transfers.sum(transfer => planner.price(transfer.values.size, found.costs))
+    and every other: List<Range> {
+      if planner.are_short_enough(other, found.costs)
+          and ledger.covers_all(other, found.ledger.dirty) {
+        plan.cost <= planner.total_cost(other, found.costs)
+      }
+    }
 }

@@ -38,6 +38,12 @@ pub spec fn Ledger.is_clean(self, position: Int) -> Bool {
     and not @under_way.has(@carriers[position])
 }
 
+pub spec fn Ledger.has_same_transfers(self, other: Ledger) -> Bool {
+  identical(@under_way, other.under_way)
+    and @carriers == other.carriers
+    and @next_number == other.next_number
+}
+
 pub spec fn covers_all(ranges: [Range], positions: BitSet) -> Bool {
   every position: Int {
     if positions.has(position) { covers(ranges, position) }
@@ -77,6 +83,8 @@ pub fn Ledger.numbers_under_way(self) -> List<Size> { @under_way.keys().sorted()
 
 pub fn Ledger.mark_dirty(edit self, position: Size) {
   require position < @carriers.size
+  claim @has_same_transfers(old self)
+  claim every n: Int { @dirty.has(n) == (n == position or (old @dirty).has(n)) }
 
   @dirty.add(position)
 }
