@@ -136,11 +136,25 @@ pub fn DirtyArray.plan(edit self, mirror: MirrorId) -> Plan<T> fails Problem {
     before.is_served_by(mirror, result) and before.is_cheapest(mirror, result)
   }
 
+  // The dirty positions, and only those, are put under way.
+  claim @mirrors.has(mirror) == before.mirrors.has(mirror)
+  claim every position in 0..@items.size {
+    not @is_dirty(mirror, position)
+      and @is_clean(mirror, position) == before.is_clean(mirror, position)
+  }
+
   claim if succeeds {
-    every position in 0..@items.size { not @is_dirty(mirror, position) }
+    every transfer in result.transfers {
+      @is_under_way(transfer.ticket) and @accounts_for(mirror, transfer)
+    }
+  }
+
+  claim every earlier: Transfer<T> {
+    if before.accounts_for(mirror, earlier) { @accounts_for(mirror, earlier) }
   }
 
   edit found = @mirrors.get(mirror) else fail :unknown_mirror
+  spec was = found.ledger
   first_number = found.ledger.next_number
   cover = found.ledger.plan(found.costs)
   var transfers = List<Transfer<T>>()
@@ -157,6 +171,25 @@ pub fn DirtyArray.plan(edit self, mirror: MirrorId) -> Plan<T> fails Problem {
       start: range.start,
       values: copy @items[range.start..range.end],
     })
+  }
+
+  spec now = found.ledger
+  prove @mirrors.has(mirror) and identical(@mirrors[mirror].ledger, now)
+  prove before.mirrors.has(mirror) and identical(before.mirrors[mirror].ledger, was)
+  prove every position: Int {
+    @is_clean(mirror, position) == before.is_clean(mirror, position)
+  }
+
+  prove every number: Size {
+    if number < first_number { now.under_way.get(number) == was.under_way.get(number) }
+  }
+
+  prove every position in 0..@items.size {
+    if was.dirty.has(position) {
+      now.carriers[position] >= first_number
+    } else {
+      now.carriers[position] == was.carriers[position]
+    }
   }
 
   Plan { transfers, cost: cover.cost }
@@ -235,8 +268,8 @@ pub spec fn DirtyArray.is_clean(self, mirror: MirrorId, position: Int) -> Bool {
 pub spec fn DirtyArray.is_under_way(self, ticket: Ticket) -> Bool { @range_of(ticket) is not none }
 
 spec fn DirtyArray.range_of(self, ticket: Ticket) -> Range? {
-  found = try @mirrors.get(ticket.mirror)
-  try found.ledger.under_way.get(ticket.number)
+  found = @mirrors.get(ticket.mirror) else return none
+  if found.ledger.under_way.get(ticket.number) is some(range) { range } else { none }
 }
 
 spec fn DirtyArray.differs_only_in(self, mirror: MirrorId, before: DirtyArray<T>) -> Bool {
@@ -303,3 +336,23 @@ spec fn DirtyArray.is_cheapest(self, mirror: MirrorId, plan: Plan<T>) -> Bool {
       }
     }
 }
+
+// The transfer was planned for this mirror. While it's under way, the array knows its range, and
+// it has the present value of each position unless the array knows that it may not.
+internal spec fn DirtyArray.accounts_for(self, mirror: MirrorId, transfer: Transfer<T>) -> Bool {
+  found = @mirrors.get(mirror) else return false
+  transfer.ticket.mirror == mirror
+    and transfer.ticket.number < found.ledger.next_number
+    and if found.ledger.under_way.get(transfer.ticket.number) is some(range) {
+      range.start == transfer.start
+        and range.end == transfer.start + transfer.values.size
+        and range.end <= @items.size
+        and every position in range.start..range.end {
+          found.ledger.dirty.has(position)
+            or transfer.ticket.number < found.ledger.carriers[position]
+            or identical(transfer.values[position - range.start], @items[position])
+        }
+    }
+}
+
+internal spec fn DirtyArray.has_mirror(self, mirror: MirrorId) -> Bool { @mirrors.has(mirror) }

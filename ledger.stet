@@ -101,6 +101,7 @@ pub fn Ledger.plan(edit self, costs: Costs) -> Cover {
   spec before = old self
 
   claim every position: Int { not @dirty.has(position) }
+  claim every position: Int { @is_clean(position) == before.is_clean(position) }
   claim covers_all(result.ranges, before.dirty)
   claim are_short_enough(result.ranges, costs) and are_in_order(result.ranges)
   claim every range in result.ranges {

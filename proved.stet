@@ -1,0 +1,138 @@
+// This file is only here for its proof, and the package's users can't import it.
+import ./dirtyarray { Costs, DirtyArray, MirrorId, Ticket, Transfer }
+
+// Everything that can happen to an array while it has a mirror. A `which` picks any transfer that
+// was ever planned for the mirror, so they arrive in any order, and may be reported on twice.
+pub type Step =
+  | set(position: Int, value: Int)
+  | write(start: Int, values: List<Int>)
+  | plan
+  | deliver(which: Int)
+  | garble(which: Int, garbage: Int)
+  | restart(garbage: Int)
+  | other(OtherStep)
+
+// The same calls, for the array's other mirrors.
+pub type OtherStep =
+  | add(Costs)
+  | plan(MirrorId)
+  | acknowledge(Ticket)
+  | report_failure(Ticket)
+  | restart(MirrorId)
+  | remove(MirrorId)
+
+// A device, of which we watch one position. It keeps every transfer that was planned for it.
+pub data Device { mirror: MirrorId, position: Size, held: Int, planned: List<Transfer<Int>> = [] }
+
+// Adds a mirror and takes the steps. Whatever they are, the device then has the array's value at
+// the position if that's clean. The position can be any, so this holds for all of them.
+pub fn mirror_through(
+  edit array: DirtyArray<Int>,
+  costs: Costs,
+  position: Size,
+  held: Int,
+  is_up_to_date: Bool,
+  steps: [Step],
+) -> Device {
+  require position < array.items.size
+  require not is_up_to_date or held == array.items[position]
+  claim never fails
+  claim result.position == position and is_tracked(array, result)
+
+  var device = Device { mirror: array.add_mirror(costs, is_up_to_date), position, held }
+  for step in steps {
+    invariant device.position == position and is_tracked(array, device)
+
+    take_step(edit array, edit device, step) catch _ {}  // A call that's refused is skipped.
+  }
+
+  device
+}
+
+spec fn is_tracked(array: DirtyArray<Int>, device: Device) -> Bool {
+  array.has_mirror(device.mirror)
+    and device.position < array.items.size
+    and (every transfer in device.planned { array.accounts_for(device.mirror, transfer) })
+    and if array.is_clean(device.mirror, device.position) {
+      device.held == array.items[device.position]
+    }
+}
+
+fn take_step(edit array: DirtyArray<Int>, edit device: Device, step: Step) {
+  proved require is_tracked(array, device)
+  claim is_tracked(array, device) and device.position == old device.position
+
+  match step {
+    :set(position, value) => set(edit array, device, position, value)
+    :write(start, values) => write(edit array, device, start, values)
+    :plan => plan(edit array, edit device)
+    :deliver(which) => deliver(edit array, edit device, which)
+    :garble(which, garbage) => garble(edit array, edit device, which, garbage)
+    :restart(garbage) => restart(edit array, edit device, garbage)
+    :other(change) => change_other(edit array, device, change)
+  }
+}
+
+fn set(edit array: DirtyArray<Int>, device: Device, position: Int, value: Int) {
+  proved require is_tracked(array, device)
+  claim is_tracked(array, device)
+
+  array.set(position, value)
+}
+
+fn write(edit array: DirtyArray<Int>, device: Device, start: Int, values: [Int]) {
+  proved require is_tracked(array, device)
+  claim is_tracked(array, device)
+
+  array.write(start, values)
+}
+
+fn plan(edit array: DirtyArray<Int>, edit device: Device) {
+  proved require is_tracked(array, device)
+  claim is_tracked(array, device) and device.position == old device.position
+
+  transfers = array.plan(device.mirror).transfers
+  prove every transfer in device.planned { array.accounts_for(device.mirror, transfer) }
+  prove every transfer in transfers { array.accounts_for(device.mirror, transfer) }
+  device.planned.extend(transfers)
+}
+
+fn deliver(edit array: DirtyArray<Int>, edit device: Device, which: Int) {
+  proved require is_tracked(array, device)
+  claim is_tracked(array, device) and device.position == old device.position
+
+  transfer = device.planned.get(which) else return
+  array.acknowledge(transfer.ticket)
+  if transfer.values.get(device.position - transfer.start) is some(value) { device.held = value }
+}
+
+fn garble(edit array: DirtyArray<Int>, edit device: Device, which: Int, garbage: Int) {
+  proved require is_tracked(array, device)
+  claim is_tracked(array, device) and device.position == old device.position
+
+  transfer = device.planned.get(which) else return
+  array.report_failure(transfer.ticket)
+  if 0 <= device.position - transfer.start < transfer.values.size { device.held = garbage }
+}
+
+fn restart(edit array: DirtyArray<Int>, edit device: Device, garbage: Int) {
+  proved require is_tracked(array, device)
+  claim is_tracked(array, device) and device.position == old device.position
+
+  device.held = garbage
+  array.mark_all_dirty(device.mirror)
+}
+
+fn change_other(edit array: DirtyArray<Int>, device: Device, change: OtherStep) {
+  proved require is_tracked(array, device)
+  claim is_tracked(array, device)
+
+  match change {
+    :add(costs) => _ = array.add_mirror(costs)
+    :plan(other) => if other != device.mirror { _ = array.plan(other) }
+    :acknowledge(ticket) => if ticket.mirror != device.mirror { array.acknowledge(ticket) }
+    :report_failure(ticket) => if ticket.mirror != device.mirror { array.report_failure(ticket) }
+    :restart(other) => if other != device.mirror { array.mark_all_dirty(other) }
+    :remove(other) => if other != device.mirror { array.remove_mirror(other) }
+  }
+}
