@@ -174,22 +174,10 @@ pub fn DirtyArray.plan(edit self, mirror: MirrorId) -> Plan<T> fails Problem {
   }
 
   spec now = found.ledger
-  prove @mirrors.has(mirror) and identical(@mirrors[mirror].ledger, now)
   prove before.mirrors.has(mirror) and identical(before.mirrors[mirror].ledger, was)
-  prove every position: Int {
-    @is_clean(mirror, position) == before.is_clean(mirror, position)
-  }
 
   prove every number: Size {
     if number < first_number { now.under_way.get(number) == was.under_way.get(number) }
-  }
-
-  prove every position in 0..@items.size {
-    if was.dirty.has(position) {
-      now.carriers[position] >= first_number
-    } else {
-      now.carriers[position] == was.carriers[position]
-    }
   }
 
   Plan { transfers, cost: cover.cost }

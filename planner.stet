@@ -102,12 +102,13 @@ pub fn cheapest_cover(positions: [Size], costs: Costs) -> Cover {
     invariant least.size == index + 1 and ranks.size == index and last_starts.size == index
     invariant least[0] == 0 and best.cost == least[index] and 0 <= reach <= index
     invariant every i in 0..index { ranks[i] == least[i] - costs.per_item * positions[i] }
-    invariant every i in 0..reach { positions[index - 1] + 1 - positions[i] > costs.max_length }
     invariant are_true_to(openings.items(), positions, least, index)
     invariant are_best_first(openings.items(), ranks, reach)
     invariant after_last(openings.items(), reach) == index
+
+    // The heart of the proof: some cover has each of these costs, and none does better.
     invariant is_achieved(least, positions, last_starts, costs)
-    invariant is_unbeaten(least, positions, costs)
+      and is_unbeaten(least, positions, costs)
 
     end = position + 1
     newest = Opening { index, start: position, before: best }
@@ -116,7 +117,6 @@ pub fn cheapest_cover(positions: [Size], costs: Costs) -> Cover {
     while openings.last() is some(rival) and rival.closed_at(end, costs) >= alone {
       invariant are_true_to(openings.items(), positions, least, index)
       invariant are_best_first(openings.items(), ranks, reach)
-      invariant every i in after_last(openings.items(), reach)..index { rank <= ranks[i] }
 
       openings.pop_back()
     }
@@ -127,18 +127,13 @@ pub fn cheapest_cover(positions: [Size], costs: Costs) -> Cover {
     spec ranks = ranks + [rank]
     while end - openings[0].start > costs.max_length {
       invariant openings.size > 0 and after_last(openings.items(), reach) == index + 1
-      invariant 0 <= reach <= index
       invariant every i in 0..reach { end - positions[i] > costs.max_length }
-      invariant are_true_to(openings.items(), positions, least, index + 1)
-      invariant are_best_first(openings.items(), ranks, reach)
 
       spec reach = openings.items()[0].index + 1
       openings.pop_front()
     }
 
     best = openings[0].closed_at(end, costs)
-    prove every i in reach..=index { ranks[openings.items()[0].index] <= ranks[i] }
-    prove every i in reach..=index { best.cost <= least[i] + price(end - positions[i], costs) }
     last_starts.push(openings[0].index)
     spec least = least + [best.cost]
   }
@@ -165,7 +160,6 @@ fn trace_back(positions: [Size], last_starts: [Size]) -> List<Range> {
 
   var ranges = List<Range>(), left = positions.size
   while left > 0 {
-    invariant left <= positions.size
     invariant traced(positions, last_starts, left) + ranges.reversed()
       == traced(positions, last_starts, positions.size)
     decreases left

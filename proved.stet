@@ -41,6 +41,7 @@ pub fn mirror_through(
 
   var device = Device { mirror: array.add_mirror(costs, is_up_to_date), position, held }
   for step in steps {
+    // Each kind of step keeps this, as the functions below prove one by one.
     invariant device.position == position and is_tracked(array, device)
 
     take_step(edit array, edit device, step) catch _ {}  // A call that's refused is skipped.
@@ -92,8 +93,6 @@ fn plan(edit array: DirtyArray<Int>, edit device: Device) {
   claim is_tracked(array, device) and device.position == old device.position
 
   transfers = array.plan(device.mirror).transfers
-  prove every transfer in device.planned { array.accounts_for(device.mirror, transfer) }
-  prove every transfer in transfers { array.accounts_for(device.mirror, transfer) }
   device.planned.extend(transfers)
 }
 

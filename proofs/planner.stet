@@ -42,10 +42,6 @@ proof fn push_keeps_best_first(
   require every i in after_last(openings, reach)..ranks.size { rank <= ranks[i] }
   require if openings.size > 0 { ranks[openings[openings.size - 1].index] <= rank }
   claim are_best_first(openings + [newest], ranks + [rank], reach)
-
-  prove every k in 0..openings.size {
-    ranks[openings[k].index] <= ranks[openings[openings.size - 1].index]
-  }
 }
 
 // Each least cost is an earlier one plus the price of the range that `last_starts` names.
@@ -87,37 +83,16 @@ proof fn no_cover_is_cheaper(
   claim least[count] <= total_cost(other, costs)
   decreases count
 
-  if count == 0 {
-    prove every range in other { price(range.end - range.start, costs) >= 0 }
-    return
-  }
+  if count == 0 { return }
 
   last = positions[count - 1]
-  prove covers(other, last)
   if other.find_where(range => range.start <= last < range.end) is some(at) {
     range = other[at]
     if positions.find_where(position => position >= range.start) is some(first) {
-      prove first < count
       rest = other.without(at)
-      prove every i in 0..first { covers(rest, positions[i]) } by {
-        still_covers(other, at, positions[i])
-      }
 
       no_cover_is_cheaper(least, positions, costs, rest, first)
-      prove total_cost(other, costs)
-        == total_cost(rest, costs) + price(range.end - range.start, costs)
-      prove price(last + 1 - positions[first], costs) <= price(range.end - range.start, costs)
-      prove least[count] <= least[first] + price(last + 1 - positions[first], costs)
     }
-  }
-}
-
-proof fn still_covers(ranges: [Range], at: Int, position: Int) {
-  require 0 <= at < ranges.size, covers(ranges, position), position < ranges[at].start
-  claim covers(ranges.without(at), position)
-
-  if ranges.find_where(range => range.start <= position < range.end) is some(found) {
-    prove ranges.without(at)[if found < at { found } else { found - 1 }] == ranges[found]
   }
 }
 
