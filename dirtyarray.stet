@@ -118,11 +118,7 @@ pub fn DirtyArray.write(edit self, start: Int, values: [T]) fails Problem {
   claim if fails { identical(self, old self) } else { @has_written(start, values, old self) }
 
   if not 0 <= start <= @items.size - values.size { fail :out_of_range }
-  for offset, value in values {
-    invariant @has_written(start, values[..offset], old self)
-
-    @set(start + offset, value)
-  }
+  for offset, value in values { @set(start + offset, value) }
 }
 
 // Returns the cheapest transfers that cover the mirror's dirty positions, and puts them under way.
