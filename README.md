@@ -4,7 +4,9 @@ contiguous transfers that bring one up to date. Use it for a frame buffer, an LE
 registers that's copied to devices at different rates. It does no input or output: you send the
 transfers, and tell it how each one ended.
 
-Add it to a Stet program with `stet add PATH_TO_THIS_FOLDER local/dirtyarray`.
+Add it to a Stet program with `stet add PATH_TO_THIS_FOLDER local/dirtyarray`. Then write
+`may use Random.below` under its entry in your package.stet. It draws one number for each mirror, so
+that an array can refuse another's mirror ids and tickets.
 
 ```stet
 import local/dirtyarray { Costs, DirtyArray }
@@ -57,7 +59,8 @@ nothing. Values are compared by `==`, so -0.0 doesn't replace 0.0, and writing a
   overtake each other, and the array then resends what an older one overwrote. If you can't tell the
   order, wait for one plan to end before you make the next. One plan's transfers never overlap, so
   their order doesn't matter.
-- **Use a mirror's id or a ticket only with the array that it came from.** Nothing checks that.
+- **If you copy an array that has mirrors, let only one of the copies serve each device.** A copy has
+  the same mirrors, so it accepts their ids and tickets. Any other array fails with `:unknown_mirror`.
 
 ## Time and memory
 A write takes constant time for each mirror. A plan scans one bit for each position, and then takes

@@ -19,8 +19,9 @@ pub type Length = planner.Length
 pub type Costs = planner.Costs
 pub type Status = ledger.Status
 
-// Use a MirrorId or a Ticket only with the array that it came from, since nothing ties it to that.
-pub type MirrorId { number: Size }
+// The number tells an array's mirrors apart. The stamp is random, so that another array doesn't
+// take this id, or a ticket that holds it, for one of its own.
+pub type MirrorId { number: Size, stamp: Int }
 pub type Ticket { pub readonly mirror: MirrorId, number: Size }
 
 pub MirrorId is Equal
@@ -62,17 +63,19 @@ pub fn DirtyArray.new(take items: List<T>) -> DirtyArray<T> {
 }
 
 // Adds a mirror. Every position starts dirty, unless you say that it already holds the items.
-pub fn DirtyArray.add_mirror(edit self, costs: Costs, is_up_to_date: Bool = false) -> MirrorId {
+pub fn DirtyArray.add_mirror(edit self, costs: Costs, is_up_to_date: Bool = false) -> MirrorId
+    uses Random.below {
   claim not (old @mirrors).has(result) and @mirrors.get(result)?.costs == costs
   claim every position in 0..@items.size {
     if is_up_to_date { @is_clean(result, position) } else { @is_dirty(result, position) }
   }
 
   claim @differs_only_in(result, old self)
+  claim last Random.below(Int.max_value()) returned drawn and result.stamp == drawn
 
   var fresh = Ledger.new(@items.size)
   if not is_up_to_date { fresh.mark_all_dirty() }
-  mirror = MirrorId { number: @mirrors_added }
+  mirror = MirrorId { number: @mirrors_added, stamp: Random.below(Int.max_value()) }
   @mirrors[mirror] = Mirror { costs, ledger: fresh }
   @mirrors_added += 1
   mirror

@@ -11,6 +11,18 @@ fn contents(plan: Plan<Int>) -> Text {
   plan.transfers.map(transfer => "{transfer.start}:{transfer.values}").join(" ")
 }
 
+// Every call that takes this ticket, or its mirror, has to be refused.
+fn expect_to_refuse(edit array: DirtyArray<Int>, ticket: Ticket) {
+  expect array.acknowledge(ticket) fails :unknown_mirror
+  expect array.report_failure(ticket) fails :unknown_mirror
+  expect array.plan(ticket.mirror) fails :unknown_mirror
+  expect array.status(ticket.mirror, 0) fails :unknown_mirror
+  expect array.is_up_to_date(ticket.mirror) fails :unknown_mirror
+  expect array.tickets_under_way(ticket.mirror) fails :unknown_mirror
+  expect array.mark_all_dirty(ticket.mirror) fails :unknown_mirror
+  expect array.remove_mirror(ticket.mirror) fails :unknown_mirror
+}
+
 test "a new mirror is sent everything" {
   var array = DirtyArray<Int>.new([1, 2, 3, 4, 5])
   mirror = array.add_mirror(costs)
@@ -135,13 +147,31 @@ test "a removed mirror isn't mistaken for a later one" {
   array.remove_mirror(removed)
   later = array.add_mirror(costs)
   _ = array.plan(later)
-  expect array.acknowledge(ticket) fails :unknown_mirror
-  expect array.report_failure(ticket) fails :unknown_mirror
-  expect array.plan(removed) fails :unknown_mirror
-  expect array.status(removed, 0) fails :unknown_mirror
-  expect array.is_up_to_date(removed) fails :unknown_mirror
-  expect array.tickets_under_way(removed) fails :unknown_mirror
-  expect array.mark_all_dirty(removed) fails :unknown_mirror
-  expect array.remove_mirror(removed) fails :unknown_mirror
+  expect_to_refuse(edit array, ticket)
   expect array.tickets_under_way(later).size == 1
+}
+
+test "a ticket or a mirror's id is refused by another array, however alike they are" {
+  var (first, first_mirror) = mirrored(4)
+  var (second, second_mirror) = mirrored(4)
+  first.set(0, 1)
+  second.set(0, 1)
+  ticket = first.plan(first_mirror).transfers[0].ticket
+  _ = second.plan(second_mirror)
+  expect_to_refuse(edit second, ticket)
+  expect second.status(second_mirror, 0) == :under_way and not second.is_up_to_date(second_mirror)
+  first.acknowledge(ticket)
+  expect first.is_up_to_date(first_mirror)
+}
+
+test "copies of an array don't share the mirrors that are added afterward" {
+  var rows = List.filled(2, DirtyArray<Int>.new([1, 2]))
+  var tickets = List<Ticket>()
+  for edit row in rows {
+    mirror = row.add_mirror(costs)
+    tickets.push(row.plan(mirror).transfers[0].ticket)
+  }
+
+  expect_to_refuse(edit rows[0], tickets[1])
+  expect_to_refuse(edit rows[1], tickets[0])
 }
