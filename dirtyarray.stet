@@ -148,6 +148,15 @@ pub fn DirtyArray.plan(edit self, mirror: MirrorId) -> Plan<T> fails Problem {
     }
   }
 
+  // Each of them waits for the transfer that has it.
+  claim if succeeds {
+    every position in 0..@items.size {
+      if before.is_dirty(mirror, position) {
+        any transfer in result.transfers { @is_waiting_for(transfer.ticket, position) }
+      }
+    }
+  }
+
   claim every earlier: Transfer<T> {
     if before.accounts_for(mirror, earlier) { @accounts_for(mirror, earlier) }
   }
@@ -179,18 +188,39 @@ pub fn DirtyArray.plan(edit self, mirror: MirrorId) -> Plan<T> fails Problem {
     if number < first_number { now.under_way.get(number) == was.under_way.get(number) }
   }
 
+  prove every position, carrier in now.carriers {
+    if was.dirty.has(position) {
+      0 <= carrier - first_number < transfers.size
+        and @is_waiting_for(transfers[carrier - first_number].ticket, position)
+    }
+  }
+
   Plan { transfers, cost: cover.cost }
 }
 
 // Records that a transfer has reached its mirror. If transfers from several plans are under way,
 // report on them in the order in which they got there, since the last to arrive wins.
 pub fn DirtyArray.acknowledge(edit self, ticket: Ticket) fails Problem {
-  claim fails == not (old self).is_under_way(ticket)
-  claim not @is_under_way(ticket) and @differs_only_in(ticket.mirror, old self)
+  spec before = old self
+
+  claim fails == not before.is_under_way(ticket)
+  claim @has_ended(ticket, before) and @differs_only_in(ticket.mirror, before)
+  claim if fails { identical(self, before) }
 
   // A write made after the transfer was planned stays dirty.
   claim every position in 0..@items.size {
-    if (old self).is_dirty(ticket.mirror, position) { @is_dirty(ticket.mirror, position) }
+    if before.is_dirty(ticket.mirror, position) { @is_dirty(ticket.mirror, position) }
+  }
+
+  // What was waiting for this transfer becomes clean. Nothing else changes, except that a clean
+  // position becomes dirty if the transfer may have put an older value there.
+  claim every position in 0..@items.size {
+    was_clean = before.is_clean(ticket.mirror, position)
+    is_spoiled = was_clean and before.is_outdated(ticket, position)
+    @is_clean(ticket.mirror, position)
+        == (before.is_waiting_for(ticket, position) or (was_clean and not is_spoiled))
+      and @is_dirty(ticket.mirror, position)
+        == (before.is_dirty(ticket.mirror, position) or is_spoiled)
   }
 
   @report(ticket, :delivered)
@@ -199,10 +229,25 @@ pub fn DirtyArray.acknowledge(edit self, ticket: Ticket) fails Problem {
 // Records that a transfer has failed, and can no longer reach its mirror. It may have garbled any
 // of its range, so all of that becomes dirty, apart from what another transfer is still bringing.
 pub fn DirtyArray.report_failure(edit self, ticket: Ticket) fails Problem {
-  claim fails == not (old self).is_under_way(ticket)
-  claim not @is_under_way(ticket) and @differs_only_in(ticket.mirror, old self)
-  claim if (old self).range_of(ticket) is some(range) {
+  spec before = old self
+
+  claim fails == not before.is_under_way(ticket)
+  claim @has_ended(ticket, before) and @differs_only_in(ticket.mirror, before)
+  claim if fails { identical(self, before) }
+  claim if before.range_of(ticket) is some(range) {
     every position in range.start..range.end { not @is_clean(ticket.mirror, position) }
+  }
+
+  // What was waiting for this transfer becomes dirty, as does what was clean in its range. Nothing
+  // else changes.
+  claim every position in 0..@items.size {
+    was_clean = before.is_clean(ticket.mirror, position)
+    is_spoiled = was_clean and before.is_in_range(ticket, position)
+    @is_clean(ticket.mirror, position) == (was_clean and not is_spoiled)
+      and @is_dirty(ticket.mirror, position)
+        == (before.is_dirty(ticket.mirror, position)
+          or before.is_waiting_for(ticket, position)
+          or is_spoiled)
   }
 
   @report(ticket, :failed)
@@ -232,7 +277,16 @@ pub fn DirtyArray.is_up_to_date(self, mirror: MirrorId) -> Bool fails Problem {
     every position in 0..@items.size { @is_clean(mirror, position) }
   }
 
+  claim if succeeds {
+    result
+      == (@is_idle(mirror) and every position in 0..@items.size { not @is_dirty(mirror, position) })
+  }
+
   found = @mirrors.get(mirror) else fail :unknown_mirror
+  prove every number: Size {
+    found.ledger.under_way.has(number) == @is_under_way(Ticket { mirror, number })
+  }
+
   found.ledger.is_up_to_date()
 }
 
@@ -254,9 +308,41 @@ pub spec fn DirtyArray.is_clean(self, mirror: MirrorId, position: Int) -> Bool {
 
 pub spec fn DirtyArray.is_under_way(self, ticket: Ticket) -> Bool { @range_of(ticket) is not none }
 
+// None of the mirror's transfers is under way.
+pub spec fn DirtyArray.is_idle(self, mirror: MirrorId) -> Bool {
+  every ticket: Ticket { not (ticket.mirror == mirror and @is_under_way(ticket)) }
+}
+
 spec fn DirtyArray.range_of(self, ticket: Ticket) -> Range? {
   found = @mirrors.get(ticket.mirror) else return none
   if found.ledger.under_way.get(ticket.number) is some(range) { range } else { none }
+}
+
+spec fn DirtyArray.is_in_range(self, ticket: Ticket, position: Int) -> Bool {
+  @range_of(ticket) is some(range) and range.start <= position < range.end
+}
+
+// The position was dirty when this transfer was planned, and hasn't been since.
+spec fn DirtyArray.is_waiting_for(self, ticket: Ticket, position: Int) -> Bool {
+  found = @mirrors.get(ticket.mirror) else return false
+  @is_in_range(ticket, position)
+    and not found.ledger.dirty.has(position)
+    and found.ledger.carriers.get(position) == ticket.number
+}
+
+// The transfer has the position, but a later one was planned because that had become dirty.
+spec fn DirtyArray.is_outdated(self, ticket: Ticket, position: Int) -> Bool {
+  found = @mirrors.get(ticket.mirror) else return false
+  @is_in_range(ticket, position)
+    and found.ledger.carriers.get(position) is some(carrier)
+    and ticket.number < carrier
+}
+
+// This transfer isn't under way any more, and the others still are.
+spec fn DirtyArray.has_ended(self, ticket: Ticket, before: DirtyArray<T>) -> Bool {
+  not @is_under_way(ticket) and every other: Ticket {
+    other == ticket or @range_of(other) == before.range_of(other)
+  }
 }
 
 spec fn DirtyArray.differs_only_in(self, mirror: MirrorId, before: DirtyArray<T>) -> Bool {

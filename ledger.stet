@@ -76,6 +76,10 @@ pub fn Ledger.is_up_to_date(self) -> Bool {
     every position in 0..@carriers.size { @is_clean(position) }
   }
 
+  claim result
+    == ((every number: Size { not @under_way.has(number) })
+      and every position in 0..@carriers.size { not @dirty.has(position) })
+
   @under_way.is_empty() and @dirty.is_empty()
 }
 
