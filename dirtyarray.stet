@@ -56,9 +56,15 @@ pub type DirtyArray<T: Owned + Copy + Equal> {
   claim every id, mirror in @mirrors {
     id.number < @mirrors_added and mirror.ledger.carriers.size == @items.size
   }
+  // A call that's refused changes nothing.
+  claim every pub method except [add_mirror] {
+    if fails { identical(self, old self) }
+  }
 
 // Returns an array of these items, with no mirrors. Its size never changes.
 pub fn DirtyArray.new(take items: List<T>) -> DirtyArray<T> {
+  claim identical(result.items, old items) and result.mirrors.is_empty()
+
   DirtyArray { items, mirrors: Map(), mirrors_added: 0 }
 }
 
@@ -70,7 +76,7 @@ pub fn DirtyArray.add_mirror(edit self, costs: Costs, is_up_to_date: Bool = fals
     if is_up_to_date { @is_clean(result, position) } else { @is_dirty(result, position) }
   }
 
-  claim @differs_only_in(result, old self)
+  claim @is_idle(result) and @differs_only_in(result, old self)
   claim last Random.below(Int.max_value()) returned drawn and result.stamp == drawn
 
   var fresh = Ledger.new(@items.size)
@@ -83,6 +89,7 @@ pub fn DirtyArray.add_mirror(edit self, costs: Costs, is_up_to_date: Bool = fals
 
 // Forgets a mirror, along with any of its transfers that are under way.
 pub fn DirtyArray.remove_mirror(edit self, mirror: MirrorId) fails Problem {
+  claim fails == not (old @mirrors).has(mirror)
   claim not @mirrors.has(mirror) and @differs_only_in(mirror, old self)
 
   if @mirrors.swap_remove(mirror) is none { fail :unknown_mirror }
@@ -96,6 +103,7 @@ pub fn DirtyArray.mark_all_dirty(edit self, mirror: MirrorId) fails Problem {
     every position in 0..@items.size { @is_dirty(mirror, position) }
   }
 
+  claim every ticket: Ticket { @range_of(ticket) == (old self).range_of(ticket) }
   claim @differs_only_in(mirror, old self)
 
   edit found = @mirrors.get(mirror) else fail :unknown_mirror
@@ -157,6 +165,19 @@ pub fn DirtyArray.plan(edit self, mirror: MirrorId) -> Plan<T> fails Problem {
     }
   }
 
+  // Each transfer has a new ticket of its own, and no other ticket is put under way or dropped.
+  claim if succeeds {
+    (every j, later in result.transfers {
+      not before.is_under_way(later.ticket)
+        and every i in 0..j { result.transfers[i].ticket.number < later.ticket.number }
+    })
+      and every ticket: Ticket {
+        @is_under_way(ticket)
+          == (before.is_under_way(ticket)
+            or any transfer in result.transfers { transfer.ticket == ticket })
+      }
+  }
+
   claim every earlier: Transfer<T> {
     if before.accounts_for(mirror, earlier) { @accounts_for(mirror, earlier) }
   }
@@ -195,6 +216,13 @@ pub fn DirtyArray.plan(edit self, mirror: MirrorId) -> Plan<T> fails Problem {
     }
   }
 
+  prove every ticket: Ticket {
+    if @is_under_way(ticket) and not before.is_under_way(ticket) {
+      0 <= ticket.number - first_number < transfers.size
+        and transfers[ticket.number - first_number].ticket == ticket
+    }
+  }
+
   Plan { transfers, cost: cover.cost }
 }
 
@@ -205,7 +233,6 @@ pub fn DirtyArray.acknowledge(edit self, ticket: Ticket) fails Problem {
 
   claim fails == not before.is_under_way(ticket)
   claim @has_ended(ticket, before) and @differs_only_in(ticket.mirror, before)
-  claim if fails { identical(self, before) }
 
   // A write made after the transfer was planned stays dirty.
   claim every position in 0..@items.size {
@@ -233,7 +260,6 @@ pub fn DirtyArray.report_failure(edit self, ticket: Ticket) fails Problem {
 
   claim fails == not before.is_under_way(ticket)
   claim @has_ended(ticket, before) and @differs_only_in(ticket.mirror, before)
-  claim if fails { identical(self, before) }
   claim if before.range_of(ticket) is some(range) {
     every position in range.start..range.end { not @is_clean(ticket.mirror, position) }
   }
@@ -292,6 +318,19 @@ pub fn DirtyArray.is_up_to_date(self, mirror: MirrorId) -> Bool fails Problem {
 
 // Returns the tickets that haven't been reported on, oldest first. If a link drops, fail them all.
 pub fn DirtyArray.tickets_under_way(self, mirror: MirrorId) -> List<Ticket> fails Problem {
+  claim succeeds == @mirrors.has(mirror)
+  claim if succeeds {
+    every ticket: Ticket {
+      result.has(ticket) == (ticket.mirror == mirror and @is_under_way(ticket))
+    }
+  }
+
+  claim if succeeds {
+    every j, later in result {
+      every i in 0..j { result[i].number < later.number }
+    }
+  }
+
   found = @mirrors.get(mirror) else fail :unknown_mirror
   found.ledger.numbers_under_way().map(number => Ticket { mirror, number })
 }

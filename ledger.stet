@@ -83,7 +83,12 @@ pub fn Ledger.is_up_to_date(self) -> Bool {
   @under_way.is_empty() and @dirty.is_empty()
 }
 
-pub fn Ledger.numbers_under_way(self) -> List<Size> { @under_way.keys().sorted() }
+pub fn Ledger.numbers_under_way(self) -> List<Size> {
+  claim every number: Size { result.has(number) == @under_way.has(number) }
+  claim planner.is_ascending(result)
+
+  @under_way.keys().sorted()
+}
 
 pub fn Ledger.mark_dirty(edit self, position: Size) {
   require position < @carriers.size
