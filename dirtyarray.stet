@@ -165,6 +165,11 @@ pub fn DirtyArray.plan(edit self, mirror: MirrorId) -> Plan<T> fails Problem {
     }
   }
 
+  // No transfer is outdated by another of the same plan.
+  claim if succeeds {
+    every transfer in result.transfers { @is_current(transfer.ticket) }
+  }
+
   // Each transfer has a new ticket of its own, and no other ticket is put under way or dropped.
   claim if succeeds {
     (every j, later in result.transfers {
@@ -232,6 +237,7 @@ pub fn DirtyArray.acknowledge(edit self, ticket: Ticket) fails Problem {
   spec before = old self
 
   claim fails == not before.is_under_way(ticket)
+  claim @mirrors.has(ticket.mirror) == before.mirrors.has(ticket.mirror)
   claim @has_ended(ticket, before) and @differs_only_in(ticket.mirror, before)
 
   // A write made after the transfer was planned stays dirty.
@@ -377,10 +383,16 @@ spec fn DirtyArray.is_outdated(self, ticket: Ticket, position: Int) -> Bool {
     and ticket.number < carrier
 }
 
-// This transfer isn't under way any more, and the others still are.
+internal spec fn DirtyArray.is_current(self, ticket: Ticket) -> Bool {
+  every position in 0..@items.size { not @is_outdated(ticket, position) }
+}
+
+// This transfer isn't under way any more, and the others are as they were.
 spec fn DirtyArray.has_ended(self, ticket: Ticket, before: DirtyArray<T>) -> Bool {
   not @is_under_way(ticket) and every other: Ticket {
-    other == ticket or @range_of(other) == before.range_of(other)
+    other == ticket
+      or (@range_of(other) == before.range_of(other)
+        and @is_current(other) == before.is_current(other))
   }
 }
 
