@@ -56,6 +56,19 @@ pub type DirtyArray<T: Owned + Copy + Equal> {
   claim every id, mirror in @mirrors {
     id.number < @mirrors_added and mirror.ledger.carriers.size == @items.size
   }
+  // A mirror keeps the costs that it was added with, and its id is never given to another.
+  claim every pub method {
+    @mirrors_added >= old @mirrors_added and every id: MirrorId {
+      if @mirrors.has(id) and id.number < old @mirrors_added {
+        @costs_of(id) == (old self).costs_of(id)
+      }
+    }
+  }
+  claim every pub method except [remove_mirror] {
+    every id: MirrorId {
+      if (old @mirrors).has(id) { @mirrors.has(id) }
+    }
+  }
   // A call that's refused changes nothing.
   claim every pub method except [add_mirror] {
     if fails { identical(self, old self) }
@@ -71,7 +84,7 @@ pub fn DirtyArray.new(take items: List<T>) -> DirtyArray<T> {
 // Adds a mirror. Every position starts dirty, unless you say that it already holds the items.
 pub fn DirtyArray.add_mirror(edit self, costs: Costs, is_up_to_date: Bool = false) -> MirrorId
     uses Random.below {
-  claim not (old @mirrors).has(result) and @mirrors.get(result)?.costs == costs
+  claim not (old @mirrors).has(result) and @costs_of(result) == costs
   claim every position in 0..@items.size {
     if is_up_to_date { @is_clean(result, position) } else { @is_dirty(result, position) }
   }
@@ -237,7 +250,6 @@ pub fn DirtyArray.acknowledge(edit self, ticket: Ticket) fails Problem {
   spec before = old self
 
   claim fails == not before.is_under_way(ticket)
-  claim @mirrors.has(ticket.mirror) == before.mirrors.has(ticket.mirror)
   claim @has_ended(ticket, before) and @differs_only_in(ticket.mirror, before)
 
   // A write made after the transfer was planned stays dirty.
@@ -342,6 +354,8 @@ pub fn DirtyArray.tickets_under_way(self, mirror: MirrorId) -> List<Ticket> fail
 }
 
 // The claims above are written in these terms, which are never compiled.
+
+pub spec fn DirtyArray.costs_of(self, mirror: MirrorId) -> Costs? { @mirrors.get(mirror)?.costs }
 
 pub spec fn DirtyArray.is_dirty(self, mirror: MirrorId, position: Int) -> Bool {
   @mirrors.get(mirror) is some(found) and found.ledger.dirty.has(position)

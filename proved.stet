@@ -22,10 +22,17 @@ pub type OtherStep =
   | remove(MirrorId)
 
 // A device, of which we watch one position. It keeps every transfer that was planned for it.
-pub data Device { mirror: MirrorId, position: Size, held: Int, planned: List<Transfer<Int>> = [] }
+pub data Device {
+  mirror: MirrorId,
+  costs: Costs,
+  position: Size,
+  held: Int,
+  planned: List<Transfer<Int>> = [],
+}
 
 // Adds a mirror and takes the steps. Whatever they are, the device then has the array's value at
-// the position if that's clean. The position can be any, so this holds for all of them.
+// the position if that's clean. The position can be any, so this holds for all of them. The mirror
+// also still has these costs, so they're the ones that its plans are cheapest for.
 pub fn mirror_through(
   edit array: DirtyArray<Int>,
   costs: Costs,
@@ -37,12 +44,12 @@ pub fn mirror_through(
   require position < array.items.size
   require not is_up_to_date or held == array.items[position]
   claim never fails
-  claim result.position == position and is_tracked(array, result)
+  claim result.position == position and result.costs == costs and is_tracked(array, result)
 
-  var device = Device { mirror: array.add_mirror(costs, is_up_to_date), position, held }
+  var device = Device { mirror: array.add_mirror(costs, is_up_to_date), costs, position, held }
   for step in steps {
     // Each kind of step keeps this, as the functions below prove one by one.
-    invariant device.position == position and is_tracked(array, device)
+    invariant device.position == position and device.costs == costs and is_tracked(array, device)
 
     take_step(edit array, edit device, step) catch _ {}  // A call that's refused is skipped.
   }
@@ -51,7 +58,7 @@ pub fn mirror_through(
 }
 
 spec fn is_tracked(array: DirtyArray<Int>, device: Device) -> Bool {
-  array.has_mirror(device.mirror)
+  array.costs_of(device.mirror) == device.costs
     and device.position < array.items.size
     and (every transfer in device.planned { array.accounts_for(device.mirror, transfer) })
     and if array.is_clean(device.mirror, device.position) {
@@ -59,9 +66,13 @@ spec fn is_tracked(array: DirtyArray<Int>, device: Device) -> Bool {
     }
 }
 
+spec fn Device.is_same_as(self, before: Device) -> Bool {
+  @mirror == before.mirror and @costs == before.costs and @position == before.position
+}
+
 fn take_step(edit array: DirtyArray<Int>, edit device: Device, step: Step) {
   proved require is_tracked(array, device)
-  claim is_tracked(array, device) and device.position == old device.position
+  claim is_tracked(array, device) and device.is_same_as(old device)
 
   match step {
     :set(position, value) => set(edit array, device, position, value)
@@ -90,7 +101,7 @@ fn write(edit array: DirtyArray<Int>, device: Device, start: Int, values: [Int])
 
 fn plan(edit array: DirtyArray<Int>, edit device: Device) {
   proved require is_tracked(array, device)
-  claim is_tracked(array, device) and device.position == old device.position
+  claim is_tracked(array, device) and device.is_same_as(old device)
 
   transfers = array.plan(device.mirror).transfers
   device.planned.extend(transfers)
@@ -98,7 +109,7 @@ fn plan(edit array: DirtyArray<Int>, edit device: Device) {
 
 fn deliver(edit array: DirtyArray<Int>, edit device: Device, which: Int) {
   proved require is_tracked(array, device)
-  claim is_tracked(array, device) and device.position == old device.position
+  claim is_tracked(array, device) and device.is_same_as(old device)
 
   transfer = device.planned.get(which) else return
   array.acknowledge(transfer.ticket)
@@ -107,7 +118,7 @@ fn deliver(edit array: DirtyArray<Int>, edit device: Device, which: Int) {
 
 fn garble(edit array: DirtyArray<Int>, edit device: Device, which: Int, garbage: Int) {
   proved require is_tracked(array, device)
-  claim is_tracked(array, device) and device.position == old device.position
+  claim is_tracked(array, device) and device.is_same_as(old device)
 
   transfer = device.planned.get(which) else return
   array.report_failure(transfer.ticket)
@@ -116,7 +127,7 @@ fn garble(edit array: DirtyArray<Int>, edit device: Device, which: Int, garbage:
 
 fn restart(edit array: DirtyArray<Int>, edit device: Device, garbage: Int) {
   proved require is_tracked(array, device)
-  claim is_tracked(array, device) and device.position == old device.position
+  claim is_tracked(array, device) and device.is_same_as(old device)
 
   device.held = garbage
   array.mark_all_dirty(device.mirror)
