@@ -12,7 +12,7 @@
 pub module
 
 import ./ledger { Ledger, Outcome }
-import ./planner { Range }
+import ./planner { Range, Totals }
 
 pub type Cost = planner.Cost
 pub type Length = planner.Length
@@ -464,13 +464,21 @@ spec fn DirtyArray.is_served_by(self, mirror: MirrorId, plan: Plan<T>) -> Bool {
 }
 
 // The plan costs what it says, and no ranges within the limit cover the dirty positions for less.
+// Any that cost the same send more items, or else as many in no fewer transfers.
 spec fn DirtyArray.is_cheapest(self, mirror: MirrorId, plan: Plan<T>) -> Bool {
   found = @mirrors.get(mirror) else return false
+  totals = Totals {
+    cost: plan.cost,
+    items: plan.transfers.sum(transfer => transfer.values.size),
+    transfers: plan.transfers.size,
+  }
+
   plan.cost == plan.transfers.sum(transfer => planner.price(transfer.values.size, found.costs))
     and every other: List<Range> {
       if planner.are_short_enough(other, found.costs)
           and ledger.covers_all(other, found.ledger.dirty) {
         plan.cost <= planner.total_cost(other, found.costs)
+          and totals.is_as_good_as(planner.totals_of(other, found.costs))
       }
     }
 }

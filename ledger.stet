@@ -1,6 +1,8 @@
 // Keeps track of what one mirror hasn't received. It deals in positions, and never sees a value.
 import bitset { BitSet }
-import ./planner { Costs, Cover, Range, are_in_order, are_short_enough, covers, total_cost }
+import ./planner {
+  Costs, Cover, Range, are_in_order, are_short_enough, covers, total_cost, totals_of,
+}
 
 // A dirty position goes into the next plan. One that's under way has its present value in a
 // transfer that hasn't been reported on. The mirror holds the present value of a clean one.
@@ -123,6 +125,7 @@ pub fn Ledger.plan(edit self, costs: Costs) -> Cover {
   claim every other: List<Range> {
     if are_short_enough(other, costs) and covers_all(other, before.dirty) {
       result.cost <= total_cost(other, costs)
+        and totals_of(result.ranges, costs).is_as_good_as(totals_of(other, costs))
     }
   }
 

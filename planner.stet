@@ -47,6 +47,24 @@ pub spec fn total_cost(ranges: [Range], costs: Costs) -> Int {
   ranges.sum(range => price(range.end - range.start, costs))
 }
 
+// What some ranges add up to, in exact numbers.
+pub spec data Totals { cost: Int, items: Int, transfers: Int }
+
+pub spec fn totals_of(ranges: [Range], costs: Costs) -> Totals {
+  Totals {
+    cost: total_cost(ranges, costs),
+    items: ranges.sum(range => range.end - range.start),
+    transfers: ranges.size,
+  }
+}
+
+// The lower cost wins. A tie goes to the fewer items, and then to the fewer transfers.
+pub spec fn Totals.is_as_good_as(self, other: Totals) -> Bool {
+  if @cost != other.cost { return @cost < other.cost }
+  if @items != other.items { return @items < other.items }
+  @transfers <= other.transfers
+}
+
 // What a cover adds up to. The fields are in the order in which covers are compared, so a gap that
 // saves nothing isn't bridged, and a run isn't split for no reason.
 type Tally { cost: i128, items: Int, transfers: Int }
@@ -79,11 +97,12 @@ pub fn cheapest_cover(positions: [Size], costs: Costs) -> Cover {
   claim every range in result.ranges { is_tight(range, positions) }
   claim result.cost == total_cost(result.ranges, costs)
 
-  // No other ranges do the job for less, even ones that overlap.
+  // No other ranges do the job for less, even ones that overlap, and none wins a tie.
   claim every other: List<Range> {
     if are_short_enough(other, costs)
         and (every position in positions { covers(other, position) }) {
       result.cost <= total_cost(other, costs)
+        and totals_of(result.ranges, costs).is_as_good_as(totals_of(other, costs))
     }
   }
 
@@ -93,27 +112,27 @@ pub fn cheapest_cover(positions: [Size], costs: Costs) -> Cover {
   var best = Tally { cost: 0, items: 0, transfers: 0 }
   var last_starts = List<Size>()
 
-  // least[n] is the best cost for the first n positions, a lower rank is a better opening, and the
-  // positions before the index `reach` are too far back to open a range.
-  spec var least: List<Int> = [0]
-  spec var ranks: List<Int> = []
+  // least[n] is the best totals for the first n positions, a better rank is a better opening, and
+  // the positions before the index `reach` are too far back to open a range.
+  spec var least: List<Totals> = [no_totals()]
+  spec var ranks: List<Totals> = []
   spec var reach = 0
   for index, position in positions {
     invariant least.size == index + 1 and ranks.size == index and last_starts.size == index
-    invariant least[0] == 0 and best.cost == least[index] and 0 <= reach <= index
-    invariant every i in 0..index { ranks[i] == least[i] - costs.per_item * positions[i] }
+    invariant least[0] == no_totals() and best.totals() == least[index] and 0 <= reach <= index
+    invariant every i in 0..index { ranks[i] == least[i].rank_at(positions[i], costs) }
     invariant are_true_to(openings.items(), positions, least, index)
     invariant are_best_first(openings.items(), ranks, reach)
     invariant after_last(openings.items(), reach) == index
 
-    // The heart of the proof: some cover has each of these costs, and none does better.
+    // The heart of the proof: some cover has each of these totals, and none does better.
     invariant is_achieved(least, positions, last_starts, costs)
       and is_unbeaten(least, positions, costs)
 
     end = position + 1
     newest = Opening { index, start: position, before: best }
     alone = newest.closed_at(end, costs)
-    spec rank = best.cost - costs.per_item * position
+    spec rank = best.totals().rank_at(position, costs)
     while openings.last() is some(rival) and rival.closed_at(end, costs) >= alone {
       invariant are_true_to(openings.items(), positions, least, index)
       invariant are_best_first(openings.items(), ranks, reach)
@@ -121,7 +140,10 @@ pub fn cheapest_cover(positions: [Size], costs: Costs) -> Cover {
       openings.pop_back()
     }
 
-    prove if openings.size > 0 { ranks[openings.items()[openings.size - 1].index] <= rank }
+    prove if openings.size > 0 {
+      ranks[openings.items()[openings.size - 1].index].is_as_good_as(rank)
+    }
+
     proof push_keeps_best_first(openings.items(), ranks, reach, newest, rank)
     openings.push_back(newest)
     spec ranks = ranks + [rank]
@@ -135,21 +157,21 @@ pub fn cheapest_cover(positions: [Size], costs: Costs) -> Cover {
 
     best = openings[0].closed_at(end, costs)
     last_starts.push(openings[0].index)
-    spec least = least + [best.cost]
+    spec least = least + [best.totals()]
   }
 
   prove every other: List<Range> {
     if are_short_enough(other, costs)
         and (every position in positions { covers(other, position) }) {
-      best.cost <= total_cost(other, costs)
+      best.totals().is_as_good_as(totals_of(other, costs))
     }
   } by {
-    no_cover_is_cheaper(least, positions, costs, other, positions.size)
+    no_cover_is_better(least, positions, costs, other, positions.size)
   }
 
   ranges = trace_back(positions, last_starts)
   proof traced_is_a_cover(positions, last_starts, costs, positions.size)
-  proof traced_cost_is_least(least, positions, last_starts, costs, positions.size)
+  proof traced_totals_are_least(least, positions, last_starts, costs, positions.size)
   Cover { ranges, cost: best.cost }
 }
 

@@ -1,12 +1,27 @@
-// Why `cheapest_cover` finds the cheapest cover. None of this is compiled.
+// Why `cheapest_cover` finds the best cover. None of this is compiled.
 part of planner
 
-// Each opening is one of the first `count` positions, and has the least cost of those before it.
-spec fn are_true_to(openings: [Opening], positions: [Size], least: [Int], count: Int) -> Bool {
+spec fn no_totals() -> Totals { Totals { cost: 0, items: 0, transfers: 0 } }
+
+spec fn Tally.totals(self) -> Totals {
+  Totals { cost: @cost, items: @items, transfers: @transfers }
+}
+
+spec fn Totals.plus_range(self, length: Int, costs: Costs) -> Totals {
+  Totals { cost: @cost + price(length, costs), items: @items + length, transfers: @transfers + 1 }
+}
+
+// Openings compare as their ranks do, wherever the last range ends.
+spec fn Totals.rank_at(self, start: Int, costs: Costs) -> Totals {
+  Totals { cost: @cost - costs.per_item * start, items: @items - start, transfers: @transfers }
+}
+
+// Each opening is one of the first `count` positions, and has the least totals of those before it.
+spec fn are_true_to(openings: [Opening], positions: [Size], least: [Totals], count: Int) -> Bool {
   count <= positions.size and count <= least.size and every opening in openings {
     opening.index < count
       and opening.start == positions[opening.index]
-      and opening.before.cost == least[opening.index]
+      and opening.before.totals() == least[opening.index]
   }
 }
 
@@ -15,8 +30,8 @@ spec fn after_last(openings: [Opening], reach: Int) -> Int {
   if openings.size == 0 { reach } else { openings[openings.size - 1].index + 1 }
 }
 
-// Each opening has the lowest rank of all the indexes that come after the opening before it.
-spec fn are_best_first(openings: [Opening], ranks: [Int], reach: Int) -> Bool {
+// Each opening has the best rank of all the indexes that come after the opening before it.
+spec fn are_best_first(openings: [Opening], ranks: [Totals], reach: Int) -> Bool {
   reach >= 0
     and (every k in 0..openings.size { reach <= openings[k].index < ranks.size })
     and (every k in 0..openings.size {
@@ -25,7 +40,7 @@ spec fn are_best_first(openings: [Opening], ranks: [Int], reach: Int) -> Bool {
     and (every k in 0..openings.size {
       every i in 0..ranks.size {
         if i >= reach and (k == 0 or i > openings[k - 1].index) {
-          ranks[openings[k].index] <= ranks[i]
+          ranks[openings[k].index].is_as_good_as(ranks[i])
         }
       }
     })
@@ -33,54 +48,57 @@ spec fn are_best_first(openings: [Opening], ranks: [Int], reach: Int) -> Bool {
 
 proof fn push_keeps_best_first(
   openings: [Opening],
-  ranks: [Int],
+  ranks: [Totals],
   reach: Int,
   newest: Opening,
-  rank: Int,
+  rank: Totals,
 ) {
   require are_best_first(openings, ranks, reach), reach <= newest.index, newest.index == ranks.size
-  require every i in after_last(openings, reach)..ranks.size { rank <= ranks[i] }
-  require if openings.size > 0 { ranks[openings[openings.size - 1].index] <= rank }
+  require every i in after_last(openings, reach)..ranks.size { rank.is_as_good_as(ranks[i]) }
+  require if openings.size > 0 { ranks[openings[openings.size - 1].index].is_as_good_as(rank) }
   claim are_best_first(openings + [newest], ranks + [rank], reach)
 }
 
-// Each least cost is an earlier one plus the price of the range that `last_starts` names.
-spec fn is_achieved(least: [Int], positions: [Size], last_starts: [Size], costs: Costs) -> Bool {
+// Each of the least totals is an earlier one plus the range that `last_starts` names.
+spec fn is_achieved(least: [Totals], positions: [Size], last_starts: [Size], costs: Costs) -> Bool {
   last_starts.size <= positions.size
     and least.size == last_starts.size + 1
     and every last in 0..last_starts.size {
       last_starts[last] <= last
         and positions[last] + 1 - positions[last_starts[last]] <= costs.max_length
-        and least[last + 1]
-          == least[last_starts[last]]
-            + price(positions[last] + 1 - positions[last_starts[last]], costs)
+        and least[last + 1] == least[last_starts[last]].plus_range(
+          positions[last] + 1 - positions[last_starts[last]],
+          costs,
+        )
     }
 }
 
-// No other choice of the last range would have been cheaper.
-spec fn is_unbeaten(least: [Int], positions: [Size], costs: Costs) -> Bool {
+// No other choice of the last range would have been better.
+spec fn is_unbeaten(least: [Totals], positions: [Size], costs: Costs) -> Bool {
   least.size <= positions.size + 1 and every last in 0..least.size - 1 {
     every first in 0..=last {
       if positions[last] + 1 - positions[first] <= costs.max_length {
-        least[last + 1] <= least[first] + price(positions[last] + 1 - positions[first], costs)
+        least[last + 1].is_as_good_as(
+          least[first].plus_range(positions[last] + 1 - positions[first], costs)
+        )
       }
     }
   }
 }
 
 // Some range of the other cover has the last position. Without it, the rest cover the positions
-// before its start, and by induction cost no less than the least for those.
-proof fn no_cover_is_cheaper(
-  least: [Int],
+// before its start, and by induction do no better than the least for those.
+proof fn no_cover_is_better(
+  least: [Totals],
   positions: [Size],
   costs: Costs,
   other: [Range],
   count: Int,
 ) {
   require is_ascending(positions), is_unbeaten(least, positions, costs)
-  require 0 <= count < least.size, least[0] == 0, are_short_enough(other, costs)
+  require 0 <= count < least.size, least[0] == no_totals(), are_short_enough(other, costs)
   require every i in 0..count { covers(other, positions[i]) }
-  claim least[count] <= total_cost(other, costs)
+  claim least[count].is_as_good_as(totals_of(other, costs))
   decreases count
 
   if count == 0 { return }
@@ -91,7 +109,7 @@ proof fn no_cover_is_cheaper(
     if positions.find_where(position => position >= range.start) is some(first) {
       rest = other.without(at)
 
-      no_cover_is_cheaper(least, positions, costs, rest, first)
+      no_cover_is_better(least, positions, costs, rest, first)
     }
   }
 }
@@ -113,29 +131,32 @@ spec fn traced(positions: [Size], last_starts: [Size], count: Int) -> [Range] {
   traced(positions, last_starts, first) + [range]
 }
 
-spec fn traced_cost(positions: [Size], last_starts: [Size], costs: Costs, count: Int) -> Int {
+spec fn traced_totals(positions: [Size], last_starts: [Size], costs: Costs, count: Int) -> Totals {
   decreases max(count, 0)
 
-  if not (0 < count <= positions.size and can_be_traced(positions, last_starts)) { return 0 }
+  if not (0 < count <= positions.size and can_be_traced(positions, last_starts)) {
+    return no_totals()
+  }
+
   first = last_starts[count - 1]
   length = positions[count - 1] + 1 - positions[first]
-  traced_cost(positions, last_starts, costs, first) + price(length, costs)
+  traced_totals(positions, last_starts, costs, first).plus_range(length, costs)
 }
 
-proof fn traced_cost_is_least(
-  least: [Int],
+proof fn traced_totals_are_least(
+  least: [Totals],
   positions: [Size],
   last_starts: [Size],
   costs: Costs,
   count: Int,
 ) {
   require can_be_traced(positions, last_starts), is_achieved(least, positions, last_starts, costs)
-  require 0 <= count <= positions.size, least[0] == 0
-  claim traced_cost(positions, last_starts, costs, count) == least[count]
+  require 0 <= count <= positions.size, least[0] == no_totals()
+  claim traced_totals(positions, last_starts, costs, count) == least[count]
   decreases count
 
   if count > 0 {
-    traced_cost_is_least(least, positions, last_starts, costs, last_starts[count - 1])
+    traced_totals_are_least(least, positions, last_starts, costs, last_starts[count - 1])
   }
 }
 
@@ -147,7 +168,7 @@ proof fn traced_is_a_cover(positions: [Size], last_starts: [Size], costs: Costs,
     positions[last] + 1 - positions[first] <= costs.max_length
   }
 
-  claim total_cost(ranges, costs) == traced_cost(positions, last_starts, costs, count)
+  claim totals_of(ranges, costs) == traced_totals(positions, last_starts, costs, count)
   claim are_short_enough(ranges, costs) and are_in_order(ranges)
   claim every i in 0..count { covers(ranges, positions[i]) }
   claim every range in ranges { count > 0 and range.end <= positions[count - 1] + 1 }
