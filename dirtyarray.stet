@@ -156,6 +156,11 @@ pub fn DirtyArray.plan(edit self, mirror: MirrorId) -> Plan<T> fails Problem {
     before.is_served_by(mirror, result) and before.is_cheapest(mirror, result)
   }
 
+  // Nothing is sent in vain.
+  claim if succeeds {
+    every transfer in result.transfers { before.is_worth_sending(mirror, transfer) }
+  }
+
   // The dirty positions, and only those, are put under way.
   claim @mirrors.has(mirror) == before.mirrors.has(mirror)
   claim every position in 0..@items.size {
@@ -481,6 +486,16 @@ spec fn DirtyArray.is_cheapest(self, mirror: MirrorId, plan: Plan<T>) -> Bool {
           and totals.is_as_good_as(planner.totals_of(other, found.costs))
       }
     }
+}
+
+// The transfer starts and ends on dirty positions, and it only bridges a gap if that saves
+// something.
+spec fn DirtyArray.is_worth_sending(self, mirror: MirrorId, transfer: Transfer<T>) -> Bool {
+  found = @mirrors.get(mirror) else return false
+  end = transfer.start + transfer.values.size
+  @is_dirty(mirror, transfer.start)
+    and @is_dirty(mirror, end - 1)
+    and ledger.bridges_pay(transfer.start, end, found.ledger.dirty, found.costs)
 }
 
 // The transfer was planned for this mirror. While it's under way, the array knows its range, and

@@ -4,6 +4,8 @@ import ./planner {
   Costs, Cover, Range, are_in_order, are_short_enough, covers, total_cost, totals_of,
 }
 
+part proofs/ledger
+
 // A dirty position goes into the next plan. One that's under way has its present value in a
 // transfer that hasn't been reported on. The mirror holds the present value of a clean one.
 pub type Status = clean | dirty | under_way
@@ -49,6 +51,18 @@ pub spec fn Ledger.has_same_transfers(self, other: Ledger) -> Bool {
 pub spec fn covers_all(ranges: [Range], positions: BitSet) -> Bool {
   every position: Int {
     if positions.has(position) { covers(ranges, position) }
+  }
+}
+
+// Each gap between the dirty positions in this range costs less to send than another transfer
+// would.
+pub spec fn bridges_pay(first: Int, limit: Int, dirty: BitSet, costs: Costs) -> Bool {
+  every start in first + 1..limit {
+    every end in start + 1..limit {
+      if (every position in start..end { not dirty.has(position) }) {
+        costs.per_item * (end - start) < costs.per_transfer
+      }
+    }
   }
 }
 
@@ -121,6 +135,7 @@ pub fn Ledger.plan(edit self, costs: Costs) -> Cover {
       and range.end <= @carriers.size
   }
 
+  claim every range in result.ranges { bridges_pay(range.start, range.end, before.dirty, costs) }
   claim result.cost == total_cost(result.ranges, costs)
   claim every other: List<Range> {
     if are_short_enough(other, costs) and covers_all(other, before.dirty) {
@@ -147,6 +162,7 @@ pub fn Ledger.plan(edit self, costs: Costs) -> Cover {
   cover = planner.cheapest_cover(positions, costs)
   prove every range in cover.ranges { @dirty.has(range.start) and @dirty.has(range.end - 1) }
   prove covers_all(cover.ranges, @dirty)
+  proof all_bridges_pay(cover.ranges, @dirty, costs)
   for index, range in cover.ranges {
     invariant @next_number == before.next_number + index and @carriers.size == before.carriers.size
     invariant every position: Int {
