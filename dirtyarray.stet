@@ -11,6 +11,9 @@
 
 pub module
 
+must only panic explicitly
+must terminate
+
 import ./ledger { Ledger, Outcome }
 import ./planner { Range, Totals }
 
@@ -76,6 +79,7 @@ pub type DirtyArray<T: Owned + Copy + Equal> {
 
 // Returns an array of these items, with no mirrors. Its size never changes.
 pub fn DirtyArray.new(take items: List<T>) -> DirtyArray<T> {
+  claim never panics
   claim identical(result.items, old items) and result.mirrors.is_empty()
 
   DirtyArray { items, mirrors: Map(), mirrors_added: 0 }
@@ -84,6 +88,7 @@ pub fn DirtyArray.new(take items: List<T>) -> DirtyArray<T> {
 // Adds a mirror. Every position starts dirty, unless you say that it already holds the items.
 pub fn DirtyArray.add_mirror(edit self, costs: Costs, is_up_to_date: Bool = false) -> MirrorId
     uses Random.below {
+  claim never panics except [ledger.number_after]
   claim not (old @mirrors).has(result) and @costs_of(result) == costs
   claim every position in 0..@items.size {
     if is_up_to_date { @is_clean(result, position) } else { @is_dirty(result, position) }
@@ -96,12 +101,13 @@ pub fn DirtyArray.add_mirror(edit self, costs: Costs, is_up_to_date: Bool = fals
   if not is_up_to_date { fresh.mark_all_dirty() }
   mirror = MirrorId { number: @mirrors_added, stamp: Random.below(Int.max_value()) }
   @mirrors[mirror] = Mirror { costs, ledger: fresh }
-  @mirrors_added += 1
+  @mirrors_added = ledger.number_after(@mirrors_added)
   mirror
 }
 
 // Forgets a mirror, along with any of its transfers that are under way.
 pub fn DirtyArray.remove_mirror(edit self, mirror: MirrorId) fails Problem {
+  claim never panics
   claim fails == not (old @mirrors).has(mirror)
   claim not @mirrors.has(mirror) and @differs_only_in(mirror, old self)
 
@@ -111,6 +117,7 @@ pub fn DirtyArray.remove_mirror(edit self, mirror: MirrorId) fails Problem {
 // Dirties every position for one mirror, as when it has restarted and lost what it held.
 // Transfers that are under way still have to be reported on.
 pub fn DirtyArray.mark_all_dirty(edit self, mirror: MirrorId) fails Problem {
+  claim never panics
   claim fails == not (old @mirrors).has(mirror)
   claim if succeeds {
     every position in 0..@items.size { @is_dirty(mirror, position) }
@@ -125,6 +132,7 @@ pub fn DirtyArray.mark_all_dirty(edit self, mirror: MirrorId) fails Problem {
 
 // Stores a value and dirties its position for every mirror, unless it equals the one that's there.
 pub fn DirtyArray.set(edit self, position: Int, take value: T) fails Problem {
+  claim never panics
   claim fails == not 0 <= position < old @items.size
   claim if fails or (old @items)[position] == old value { identical(self, old self) }
   claim if succeeds { @has_written(position, [old value], old self) }
@@ -138,6 +146,7 @@ pub fn DirtyArray.set(edit self, position: Int, take value: T) fails Problem {
 // Sets the positions from `start` on. Only those whose values change become dirty, so you can write
 // a whole frame and have just the difference sent.
 pub fn DirtyArray.write(edit self, start: Int, values: [T]) fails Problem {
+  claim never panics
   claim fails == not 0 <= start <= old @items.size - values.size
   claim if fails { identical(self, old self) } else { @has_written(start, values, old self) }
 
@@ -150,6 +159,7 @@ pub fn DirtyArray.write(edit self, start: Int, values: [T]) fails Problem {
 pub fn DirtyArray.plan(edit self, mirror: MirrorId) -> Plan<T> fails Problem {
   spec before = old self
 
+  claim never panics except [ledger.number_after]
   claim fails == not before.mirrors.has(mirror)
   claim @differs_only_in(mirror, before)
   claim if succeeds {
@@ -254,6 +264,7 @@ pub fn DirtyArray.plan(edit self, mirror: MirrorId) -> Plan<T> fails Problem {
 pub fn DirtyArray.acknowledge(edit self, ticket: Ticket) fails Problem {
   spec before = old self
 
+  claim never panics
   claim fails == not before.is_under_way(ticket)
   claim @has_ended(ticket, before) and @differs_only_in(ticket.mirror, before)
 
@@ -281,6 +292,7 @@ pub fn DirtyArray.acknowledge(edit self, ticket: Ticket) fails Problem {
 pub fn DirtyArray.report_failure(edit self, ticket: Ticket) fails Problem {
   spec before = old self
 
+  claim never panics
   claim fails == not before.is_under_way(ticket)
   claim @has_ended(ticket, before) and @differs_only_in(ticket.mirror, before)
   claim if before.range_of(ticket) is some(range) {
@@ -308,6 +320,7 @@ fn DirtyArray.report(edit self, ticket: Ticket, outcome: Outcome) fails Problem 
 }
 
 pub fn DirtyArray.status(self, mirror: MirrorId, position: Int) -> Status fails Problem {
+  claim never panics
   claim succeeds == (@mirrors.has(mirror) and 0 <= position < @items.size)
   claim if succeeds {
     (result == :dirty) == @is_dirty(mirror, position)
@@ -321,6 +334,7 @@ pub fn DirtyArray.status(self, mirror: MirrorId, position: Int) -> Status fails 
 
 // Returns true if nothing is dirty and no transfer is under way, so the mirror holds the items.
 pub fn DirtyArray.is_up_to_date(self, mirror: MirrorId) -> Bool fails Problem {
+  claim never panics
   claim succeeds == @mirrors.has(mirror)
   claim if succeeds and result {
     every position in 0..@items.size { @is_clean(mirror, position) }
@@ -332,15 +346,13 @@ pub fn DirtyArray.is_up_to_date(self, mirror: MirrorId) -> Bool fails Problem {
   }
 
   found = @mirrors.get(mirror) else fail :unknown_mirror
-  prove every number: Size {
-    found.ledger.under_way.has(number) == @is_under_way(Ticket { mirror, number })
-  }
-
+  proof idle_means_no_numbers(self, mirror)
   found.ledger.is_up_to_date()
 }
 
 // Returns the tickets that haven't been reported on, oldest first. If a link drops, fail them all.
 pub fn DirtyArray.tickets_under_way(self, mirror: MirrorId) -> List<Ticket> fails Problem {
+  claim never panics
   claim succeeds == @mirrors.has(mirror)
   claim if succeeds {
     every ticket: Ticket {
@@ -517,3 +529,10 @@ internal spec fn DirtyArray.accounts_for(self, mirror: MirrorId, transfer: Trans
 }
 
 internal spec fn DirtyArray.has_mirror(self, mirror: MirrorId) -> Bool { @mirrors.has(mirror) }
+
+proof fn idle_means_no_numbers<T: Owned + Copy + Equal>(array: DirtyArray<T>, mirror: MirrorId) {
+  claim every number: Size {
+    array.is_under_way(Ticket { mirror, number })
+      == (array.mirrors.get(mirror) is some(found) and found.ledger.under_way.has(number))
+  }
+}

@@ -66,6 +66,12 @@ pub spec fn bridges_pay(first: Int, limit: Int, dirty: BitSet, costs: Costs) -> 
   }
 }
 
+// Mirrors and transfers are numbered, and a number that was reused would revive an old id or
+// ticket. At ten million a second, they last for over 200 years.
+pub fn number_after(number: Size) -> Size {
+  Size.of(number + 1) else panic("all 2^56 numbers have been used")
+}
+
 // Returns the ledger of a mirror that's up to date.
 pub fn Ledger.new(size: Size) -> Ledger {
   claim result.carriers.size == size and result.under_way.is_empty()
@@ -211,7 +217,7 @@ pub fn Ledger.plan(edit self, costs: Costs) -> Cover {
     }
 
     @under_way[@next_number] = range
-    @next_number += 1
+    @next_number = number_after(@next_number)
   }
 
   cover

@@ -74,12 +74,17 @@ Tally is Ordered
 // A place where the last range could start: the dirty position with this index, and the tally of
 // the best cover of the positions before it.
 type Opening { index: Size, start: Size, before: Tally }
+  claim @before.is_bounded_by(@start)
 
 // Returns the tally of the cover whose last range runs from this opening to `end`.
 fn Opening.closed_at(self, end: Int, costs: Costs) -> Tally {
+  proved require @start < end <= 1 << 48
+  claim result.totals() == @before.totals().plus_range(end - @start, costs)
+  claim result.is_bounded_by(end)
+
   length = end - @start
   Tally {
-    cost: @before.cost + costs.per_transfer + i128(costs.per_item) * length,
+    cost: @before.cost + (i128(costs.per_item) * length + costs.per_transfer),
     items: @before.items + length,
     transfers: @before.transfers + 1,
   }
@@ -124,6 +129,7 @@ pub fn cheapest_cover(positions: [Size], costs: Costs) -> Cover {
     invariant are_true_to(openings.items(), positions, least, index)
     invariant are_best_first(openings.items(), ranks, reach)
     invariant after_last(openings.items(), reach) == index
+    invariant best.is_bounded_by(if index == 0 { 0 } else { positions[index - 1] + 1 })
 
     // The heart of the proof: some cover has each of these totals, and none does better.
     invariant is_achieved(least, positions, last_starts, costs)
@@ -136,6 +142,9 @@ pub fn cheapest_cover(positions: [Size], costs: Costs) -> Cover {
     while openings.last() is some(rival) and rival.closed_at(end, costs) >= alone {
       invariant are_true_to(openings.items(), positions, least, index)
       invariant are_best_first(openings.items(), ranks, reach)
+      invariant every i in after_last(openings.items(), reach)..index {
+        rank.is_as_good_as(ranks[i])
+      }
 
       openings.pop_back()
     }
@@ -156,6 +165,14 @@ pub fn cheapest_cover(positions: [Size], costs: Costs) -> Cover {
     }
 
     best = openings[0].closed_at(end, costs)
+    prove every first in reach..=index {
+      ranks[openings.items()[0].index].is_as_good_as(ranks[first])
+    }
+
+    prove every first in reach..=index {
+      best.totals().is_as_good_as(least[first].plus_range(end - positions[first], costs))
+    }
+
     last_starts.push(openings[0].index)
     spec least = least + [best.totals()]
   }
@@ -187,6 +204,7 @@ fn trace_back(positions: [Size], last_starts: [Size]) -> List<Range> {
     decreases left
 
     first = last_starts[left - 1]
+    if first >= left { never }  // So even a check without the claims sees that this ends.
     ranges.push(Range { start: positions[first], end: positions[left - 1] + 1 })
     left = first
   }

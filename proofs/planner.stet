@@ -7,6 +7,12 @@ spec fn Tally.totals(self) -> Totals {
   Totals { cost: @cost, items: @items, transfers: @transfers }
 }
 
+// A cover of the positions before `end` has at most one item and one transfer for each, and those
+// two cost less than 2^64. That's why no tally overflows.
+spec fn Tally.is_bounded_by(self, end: Int) -> Bool {
+  0 <= @cost <= end * (1 << 64) and 0 <= @items <= end and 0 <= @transfers <= end
+}
+
 spec fn Totals.plus_range(self, length: Int, costs: Costs) -> Totals {
   Totals { cost: @cost + price(length, costs), items: @items + length, transfers: @transfers + 1 }
 }

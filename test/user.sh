@@ -1,0 +1,17 @@
+#!/bin/sh
+# Adds the package to a new program, and runs the README's example there, as a user would.
+set -eu
+package=$PWD
+program=$(mktemp -d)
+trap 'rm -rf "$program"' EXIT
+cd "$program"
+stet new . tool empty > /dev/null
+
+# The user is told of the one panic that's meant, and of no guard or loop that isn't proved.
+stet add "$package" local/dirtyarray > added.txt 2>&1 || { cat added.txt; exit 1; }
+grep -qF 'has 1 call of `panic`. ' added.txt || { cat added.txt; exit 1; }
+
+echo '  may use Random.below' >> package.stet
+awk '/^```/ { is_code = !is_code; next } is_code' "$package/README.md" > src/main.stet
+stet run src/main.stet > printed.txt
+printf '3: [7, 0, 8, 9]\n20: [1]\n' | diff - printed.txt
