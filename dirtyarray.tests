@@ -175,3 +175,22 @@ test "copies of an array don't share the mirrors that are added afterward" {
   expect_to_refuse(edit rows[0], tickets[1])
   expect_to_refuse(edit rows[1], tickets[0])
 }
+
+test "a copy can price a plan, and the original still has everything to send" {
+  var (array, mirror) = mirrored(4)
+  array.set(1, 7)
+  var trial = copy array
+  priced = trial.plan(mirror)
+  expect priced.cost == 4
+  expect array.acknowledge(priced.transfers[0].ticket) fails :not_under_way
+  expect contents(array.plan(mirror)) == "1:[7]"
+}
+
+test "a value that's changed back while it's under way is sent again" {
+  var (array, mirror) = mirrored(4)
+  array.set(1, 7)
+  ticket = array.plan(mirror).transfers[0].ticket
+  array.set(1, 0)
+  array.acknowledge(ticket)
+  expect contents(array.plan(mirror)) == "1:[0]"
+}

@@ -18,6 +18,15 @@ test "a long run is cut into full transfers, with the remainder last" {
   expect spans(List.filled_by(10, i => i), 3, 1, 4) == "0..4 4..8 8..10"
 }
 
+test "a run of any length is cut that way, whatever is free" {
+  costs = Costs { per_transfer: each(0, 3), per_item: each(0, 1), max_length: each(1..=5) }
+  for size in 1..=16 {
+    ranges = cheapest_cover(List.filled_by(size, i => i), costs).ranges
+    expect ranges.map(range => range.start)
+      == List.filled_by(size.ceil_div(costs.max_length), i => i * costs.max_length)
+  }
+}
+
 test "the limit on length is spent on the better of two bridges" {
   expect spans([0, 4, 6], 10, 1, 5) == "0..1 4..7"
 }
