@@ -179,6 +179,8 @@ fn deliver_plan(edit array: DirtyArray<Int>, mirror: MirrorId) {
   for done, ticket in tickets {
     invariant array.has_mirror(mirror) and awaits_only(array, mirror, tickets, done)
     invariant every k in done..tickets.size { array.is_current(tickets[k]) }
+
+    // No transfer is outdated, so acknowledging one dirties nothing.
     invariant every position in 0..array.items.size { not array.is_dirty(mirror, position) }
 
     array.acknowledge(ticket)

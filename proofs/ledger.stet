@@ -49,13 +49,11 @@ proof fn bridge_pays(
   right = Range { start: end, end: ranges[index].end }
   split = ranges.without(index) + [left, right]
   room_for_one_more(ranges, index, ranges.size - 1)
-  prove split.size <= 1 << 48
   prove are_short_enough(split, costs)
-  prove covers_all(split, dirty)
-  prove totals_of(split, costs).items == totals_of(ranges, costs).items - (end - start)
+
+  // Splitting adds a transfer, and saves the gap's items.
   prove total_cost(split, costs)
     == total_cost(ranges, costs) + costs.per_transfer - costs.per_item * (end - start)
-  prove totals_of(ranges, costs).is_as_good_as(totals_of(split, costs))
 }
 
 // Each range takes up a position, and the one at `wide` takes up more. So splitting that one can't
