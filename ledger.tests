@@ -75,3 +75,5 @@ test "a transfer is reported on only once" {
   expect ledger.report(number, :delivered)
   expect not ledger.report(number, each(Outcome.all)) and ledger.is_up_to_date()
 }
+
+test "numbers last for as long as the README says" { expect number_after((1 << 56) - 1) == 1 << 56 }
