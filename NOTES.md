@@ -11,9 +11,9 @@
 - **What has a failed transfer done to the mirror?** The package assumes the worst, that it may have
   garbled its whole range. So the clean gaps that it bridged become dirty too.
 - **May the package use random numbers?** Two arrays that were built alike are equal values, so only
-  something from outside can tell their tickets apart. `add_mirror` draws a 63-bit stamp, and a program
-  has to grant `Random.below` for that. The other way is to have callers name each array, which needs
-  no grant, but fails silently when two get the same name.
+  something from outside can tell their tickets apart. `add_mirror` draws a 63-bit stamp, and a
+  program has to grant `Random.below` for that. The other way is to have callers name each array,
+  which needs no grant, but fails silently when two get the same name.
 - **Does a copy of an array have the same mirrors?** Here it does, so a copy can be used to price a
   plan. Both copies then accept those mirrors' ids and tickets, and rule 1 only holds if just one of
   them serves the device.
@@ -28,8 +28,9 @@
 6. Writing an equal value dirties nothing.
 7. Planning for one mirror, or reporting on its transfers, never changes what another is owed.
 8. An array refuses another array's mirror ids and tickets.
+9. A mirror keeps the costs that it was added with.
+10. Once nothing is under way, one plan that arrives whole brings a mirror up to date.
 
 ## Other rules
-- Among plans of equal cost, the one that sends the fewest items wins, and then the one with the
-  fewest transfers. A long run is cut into full transfers, with the remainder last.
+- A long run is cut into full transfers, with the remainder last.
 - A value that's changed and then changed back is still dirty.

@@ -72,22 +72,47 @@ for 100,000, and 0.4 s for all 8 million.
 ## What's proved
 - A plan's transfers carry the present value of every dirty position. They're in order, don't
   overlap, and keep within the array and the maximum length.
-- A plan costs what it says, and no other ranges within that length cover the dirty positions for less.
+- A plan costs what it says, and no other ranges within that length cover the dirty positions for
+  less. A tie goes to the fewest items, and then to the fewest transfers.
+- Each transfer starts and ends on a dirty position, and every gap that it bridges costs less than
+  another transfer would.
+- A mirror keeps the costs that it was added with, and stays until you remove it. Its id is never
+  used again.
 - Writing an equal value changes nothing. Any other write is stored, and dirties just its own
   positions, for every mirror.
-- An acknowledgment never cleans a dirty position, so a write made after planning stays dirty.
-- After a failure, no position in the transfer's range is clean.
+- An acknowledgment cleans the positions that were waiting for that transfer. It never cleans a dirty
+  one, so a write made after planning stays dirty. It only dirties one that a later transfer had
+  already brought.
+- A failure dirties the transfer's range, apart from what's waiting for another transfer, and nothing
+  outside it.
+- `is_up_to_date` is true exactly when nothing is dirty and nothing is under way, and
+  `tickets_under_way` lists just the tickets that were planned and not reported on, oldest first.
 - Planning or reporting for one mirror leaves the items and every other mirror as they were.
+- A call is refused only for a position outside the array, a mirror that it doesn't have or a ticket
+  that isn't under way, and then it changes nothing.
 - If you do what's listed above, a device holds the array's value at every clean position, and so at
   all of them when `is_up_to_date` is true. That holds after any sequence of calls, with transfers
-  that arrive in any order or garble their range (proved.stet).
+  that arrive in any order or garble their range (`mirror_through` in proved.stet).
+- From any state, a mirror is up to date once you've reported on what's under way, made one more plan
+  and acknowledged its transfers in turn, with no write meanwhile (`catch_up` in proved.stet).
+- Every call ends, and no index or sum goes out of range. The one panic that's left is a check at
+  run time, that there's a number left for a new mirror or transfer.
 
-The planner's proof is the same for any type of item, and the rest are checked for arrays of Int.
-They assume the claims of Stet's own libraries, and cover the calls that return.
+## Where the proofs stop
+- The planner's proof is the same for any type of item, and the rest are checked for arrays of Int.
+  They assume the claims of Stet's own libraries, and that memory doesn't run out.
+- The proof about a device has one array, and takes each transfer to arrive just as it's reported.
+- It's proved that a mirror's id has a newly drawn stamp, and that an array refuses an id that it
+  doesn't have. That two arrays don't draw the same stamp is a matter of chance: about 1 in 2^63 for
+  each pair of mirrors.
 
 ## What's only tested
-- That a tie in cost goes to the plan with the fewest items, so a gap that saves nothing isn't
-  bridged. That's compared with a slow model, on every pattern of ten positions and on longer ones.
-- That a device does catch up, and that nothing is resent over a link that's reliable and in order.
-- `tickets_under_way`, and that a refused call other than a write changes nothing.
-- That no call panics. The indexes and sums that aren't proved safe are checked at run time.
+- That two real arrays refuse each other's ids and tickets, and that a copy can price a plan.
+- That nothing is resent over a link that's reliable and in order, however many plans are under way.
+- That a long run is cut with its remainder last.
+- That the numbers last until an array has had 2^56 mirrors, or a mirror about as many transfers.
+- Which of the three problems a refused call fails with.
+- Items other than integers, with texts and floats.
+
+The times and sizes above were measured by hand. test/large.stet checks the plans for a 4K frame, but
+not how long they take.
