@@ -1,5 +1,5 @@
 #!/bin/sh
-# Adds the package to a new program, and runs the README's example there, as a user would.
+# Adds the package to a new program, and runs and releases the README's example, as a user would.
 set -eu
 package=$PWD
 program=$(mktemp -d)
@@ -15,3 +15,6 @@ echo '  may use Random.below' >> package.stet
 awk '/^```/ { is_code = !is_code; next } is_code' "$package/README.md" > src/main.stet
 stet run src/main.stet > printed.txt
 printf '3: [7, 0, 8, 9]\n20: [1]\n' | diff - printed.txt
+
+# A user's release proves the package's claims again, and takes less for granted than ours does.
+stet release > released.txt 2>&1 || { cat released.txt; exit 1; }
