@@ -1,0 +1,37 @@
+// A user's program, which test/user.sh releases. A release only proves the package's claims that
+// the program depends on, so this makes every call, rests claims of its own on them, and has items
+// that aren't integers.
+must only panic explicitly
+must terminate
+
+import dirtyarray { Costs, DirtyArray, MirrorId, Ticket }
+
+data Cell { label: Text, brightness: F64 }
+
+fn send_all(edit board: DirtyArray<Cell>, mirror: MirrorId) -> List<Ticket> {
+  claim every position in 0..board.items.size { not board.is_dirty(mirror, position) }
+
+  board.plan(mirror).transfers.map(transfer => transfer.ticket)
+}
+
+fn settle(edit board: DirtyArray<Cell>, ticket: Ticket, has_arrived: Bool) {
+  claim not board.is_under_way(ticket)
+  claim every position in 0..board.items.size {
+    if (old board).is_dirty(ticket.mirror, position) { board.is_dirty(ticket.mirror, position) }
+  }
+
+  if has_arrived { board.acknowledge(ticket) } else { board.report_failure(ticket) }
+}
+
+fn main() {
+  var board = DirtyArray.new(List.filled(8, Cell { label: "", brightness: 0.0 }))
+  sign = board.add_mirror(Costs { per_transfer: 2, per_item: 1, max_length: 4 })
+  board.set(0, Cell { label: "Leeds", brightness: 1.0 })
+  board.write(6, [Cell { label: "York", brightness: 0.5 }])
+  _ = send_all(edit board, sign)
+  for ticket in board.tickets_under_way(sign) { settle(edit board, ticket, false) }
+  board.mark_all_dirty(sign)
+  for ticket in send_all(edit board, sign) { settle(edit board, ticket, true) }
+  Console.print("{board.status(sign, 6)} {board.is_up_to_date(sign)}")
+  board.remove_mirror(sign)
+}
