@@ -14,6 +14,7 @@ spec fn is_best_cover(ranges: [Range], dirty: BitSet, costs: Costs) -> Bool {
 }
 
 proof fn all_bridges_pay(ranges: [Range], dirty: BitSet, costs: Costs) {
+  require ranges.size <= Size.max_items()  // A user's release doesn't take this for granted.
   require is_best_cover(ranges, dirty, costs)
   claim every range in ranges { bridges_pay(range.start, range.end, dirty, costs) }
 

@@ -169,6 +169,7 @@ proof fn traced_totals_are_least(
 proof fn traced_is_a_cover(positions: [Size], last_starts: [Size], costs: Costs, count: Int) {
   spec ranges = traced(positions, last_starts, count)
 
+  require positions.size <= Size.max_items()  // A user's release doesn't take this for granted.
   require can_be_traced(positions, last_starts), 0 <= count <= positions.size
   require every last, first in last_starts {
     positions[last] + 1 - positions[first] <= costs.max_length
