@@ -17,8 +17,9 @@ stet run src/main.stet > printed.txt
 printf '3: [7, 0, 8, 9]\n20: [1]\n' | diff - printed.txt
 
 # A user's release proves the package's claims again, and takes less for granted than ours does.
-stet release > released.txt 2>&1 || { cat released.txt; exit 1; }
+release() { stet release > released.txt 2>&1 || { cat released.txt; exit 1; }; }
+release
 
-sed 's|^import dirtyarray|import local/dirtyarray|' "$package/test/user/every_call.stet" > src/main.stet
-stet release > released.txt 2>&1 || { cat released.txt; exit 1; }
+sed 's|import dirtyarray|import local/dirtyarray|' "$package/tests/every_call.stet" > src/main.stet
+release
 [ "$(out/main)" = 'clean true' ]
