@@ -81,6 +81,21 @@ test "a failed transfer is planned again, with the latest values" {
   expect contents(array.plan(mirror)) == "0:[7, 0, 9]"
 }
 
+test "a failed transfer is sent again, even where an older one hasn't been acknowledged yet" {
+  var (array, mirror) = mirrored(7)
+  array.set(3, 7)
+  older = array.plan(mirror).transfers[0]
+  array.write(2, [8, 7, 8])
+  newer = array.plan(mirror).transfers[0]
+  expect newer.start == 2 and newer.values == [8, 7, 8]
+
+  // The older one arrives and the newer one garbles it, but the news of the failure comes first.
+  array.report_failure(newer.ticket)
+  array.acknowledge(older.ticket)
+  array.write(0, [9, 9, 8, 7, 8, 9, 9])
+  expect contents(array.plan(mirror)) == "0:[9, 9, 8, 7] 4:[8, 9, 9]"
+}
+
 test "each mirror has its own costs and its own pace" {
   var (array, near) = mirrored(8)
   far = array.add_mirror(Costs { ..costs, per_transfer: 50, max_length: 8 }, is_up_to_date: true)
