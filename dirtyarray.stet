@@ -25,7 +25,7 @@ pub type Status = ledger.Status
 // The number tells an array's mirrors apart. The stamp is random, so that another array doesn't
 // take this id, or a ticket that holds it, for one of its own.
 pub type MirrorId { number: Size, stamp: Int }
-pub type Ticket { pub readonly mirror: MirrorId, number: Size }
+pub type Ticket { pub readonly mirror: MirrorId, internal readonly number: Size }
 
 pub MirrorId is Equal
 pub Ticket is Equal
@@ -394,7 +394,7 @@ spec fn DirtyArray.range_of(self, ticket: Ticket) -> Range? {
   if found.ledger.under_way.get(ticket.number) is some(range) { range } else { none }
 }
 
-spec fn DirtyArray.is_in_range(self, ticket: Ticket, position: Int) -> Bool {
+internal spec fn DirtyArray.is_in_range(self, ticket: Ticket, position: Int) -> Bool {
   @range_of(ticket) is some(range) and range.start <= position < range.end
 }
 
@@ -526,6 +526,17 @@ internal spec fn DirtyArray.accounts_for(self, mirror: MirrorId, transfer: Trans
             or identical(transfer.values[position - range.start], @items[position])
         }
     }
+}
+
+// The last transfer that was planned while the position was dirty.
+internal spec fn DirtyArray.carrier_of(self, mirror: MirrorId, position: Int) -> Ticket? {
+  found = @mirrors.get(mirror) else return none
+  number = found.ledger.carriers.get(position) else return none
+  Ticket { mirror, number }
+}
+
+internal spec fn DirtyArray.has_issued(self, ticket: Ticket) -> Bool {
+  @mirrors.get(ticket.mirror) is some(found) and ticket.number < found.ledger.next_number
 }
 
 internal spec fn DirtyArray.has_mirror(self, mirror: MirrorId) -> Bool { @mirrors.has(mirror) }

@@ -2,13 +2,15 @@
 import ./dirtyarray { Costs, DirtyArray, MirrorId, Ticket, Transfer }
 
 // Everything that can happen to an array while it has a mirror. A `which` picks any transfer that
-// was ever planned for the mirror, so they arrive in any order, and may be reported on twice.
+// was ever planned for the mirror, so they arrive in any order. Each is reported on at any time
+// after that, and maybe twice. One that's lost is garbled with the value that was there.
 pub type Step =
   | set(position: Int, value: Int)
   | write(start: Int, values: List<Int>)
   | plan
   | deliver(which: Int)
   | garble(which: Int, garbage: Int)
+  | report(which: Int)
   | restart(garbage: Int)
   | other(OtherStep)
 
@@ -28,11 +30,16 @@ pub data Device {
   position: Size,
   held: Int,
   planned: List<Transfer<Int>> = [],
+  arrived: Map<Ticket, Arrival> = Map(),
 }
 
+// The overtakers are the newer transfers that got there first.
+pub data Arrival { is_intact: Bool, overtakers: List<Ticket> }
+
 // Adds a mirror and takes the steps. Whatever they are, the device then has the array's value at
-// the position if that's clean. The position can be any, so this holds for all of them. The mirror
-// also still has these costs, so they're the ones that its plans are cheapest for.
+// the position if that's clean, and what has arrived has been reported on. The position can be any,
+// so this holds for all of them. The mirror also still has these costs, so they're the ones that
+// its plans are cheapest for.
 pub fn mirror_through(
   edit array: DirtyArray<Int>,
   costs: Costs,
@@ -44,7 +51,16 @@ pub fn mirror_through(
   require position < array.items.size
   require not is_up_to_date or held == array.items[position]
   claim never fails
-  claim result.position == position and result.costs == costs and is_tracked(array, result)
+  claim result.position == position and array.costs_of(result.mirror) == costs
+  claim if array.is_clean(result.mirror, position)
+      and (every ticket, _ in result.arrived { not array.is_under_way(ticket) }) {
+    result.held == array.items[position]
+  }
+
+  // That's what `is_up_to_date` says.
+  claim if array.is_idle(result.mirror) and not array.is_dirty(result.mirror, position) {
+    result.held == array.items[position]
+  }
 
   var device = Device { mirror: array.add_mirror(costs, is_up_to_date), costs, position, held }
   for step in steps {
@@ -60,9 +76,29 @@ pub fn mirror_through(
 spec fn is_tracked(array: DirtyArray<Int>, device: Device) -> Bool {
   array.costs_of(device.mirror) == device.costs
     and device.position < array.items.size
-    and (every transfer in device.planned { array.accounts_for(device.mirror, transfer) })
-    and if array.is_clean(device.mirror, device.position) {
-      device.held == array.items[device.position]
+    and (every transfer in device.planned {
+      array.accounts_for(device.mirror, transfer)
+        and (array.is_under_way(transfer.ticket) or device.arrived.has(transfer.ticket))
+    })
+    and (every ticket, _ in device.arrived {
+      ticket.mirror == device.mirror and array.has_issued(ticket)
+    })
+    and (device.held == array.items[device.position] or will_be_mended(array, device))
+}
+
+// The position is dirty, or its value is on the way, or a report that's still to come will dirty
+// it.
+spec fn will_be_mended(array: DirtyArray<Int>, device: Device) -> Bool {
+  carrier = array.carrier_of(device.mirror, device.position) else return false
+  array.is_dirty(device.mirror, device.position)
+    or (array.is_under_way(carrier) and not device.arrived.has(carrier))
+    or any ticket, arrival in device.arrived {
+      array.is_in_range(ticket, device.position)
+        and if ticket.number < carrier.number {
+          not array.is_under_way(carrier) or arrival.overtakers.has(carrier)
+        } else {
+          not arrival.is_intact
+        }
     }
 }
 
@@ -78,8 +114,9 @@ fn take_step(edit array: DirtyArray<Int>, edit device: Device, step: Step) {
     :set(position, value) => set(edit array, device, position, value)
     :write(start, values) => write(edit array, device, start, values)
     :plan => plan(edit array, edit device)
-    :deliver(which) => deliver(edit array, edit device, which)
-    :garble(which, garbage) => garble(edit array, edit device, which, garbage)
+    :deliver(which) => arrive(array, edit device, which, none)
+    :garble(which, garbage) => arrive(array, edit device, which, garbage)
+    :report(which) => report(edit array, device, which)
     :restart(garbage) => restart(edit array, edit device, garbage)
     :other(change) => change_other(edit array, device, change)
   }
@@ -107,22 +144,32 @@ fn plan(edit array: DirtyArray<Int>, edit device: Device) {
   device.planned.extend(transfers)
 }
 
-fn deliver(edit array: DirtyArray<Int>, edit device: Device, which: Int) {
+fn arrive(array: DirtyArray<Int>, edit device: Device, which: Int, garbage: Int?) {
   proved require is_tracked(array, device)
   claim is_tracked(array, device) and device.is_same_as(old device)
 
   transfer = device.planned.get(which) else return
-  array.acknowledge(transfer.ticket)
-  if transfer.values.get(device.position - transfer.start) is some(value) { device.held = value }
+  if device.arrived.has(transfer.ticket) { return }
+  overtakers = device.arrived.keys().filter(ticket => ticket.number > transfer.ticket.number)
+  device.arrived[transfer.ticket] = Arrival { is_intact: garbage is none, overtakers }
+  if transfer.values.get(device.position - transfer.start) is some(value) {
+    device.held = garbage else value
+  }
 }
 
-fn garble(edit array: DirtyArray<Int>, edit device: Device, which: Int, garbage: Int) {
+fn report(edit array: DirtyArray<Int>, device: Device, which: Int) {
   proved require is_tracked(array, device)
-  claim is_tracked(array, device) and device.is_same_as(old device)
+  claim is_tracked(array, device)
 
   transfer = device.planned.get(which) else return
-  array.report_failure(transfer.ticket)
-  if 0 <= device.position - transfer.start < transfer.values.size { device.held = garbage }
+  ticket = transfer.ticket
+  arrival = device.arrived.get(ticket) else return
+
+  // This is the only order that a caller has to keep.
+  unreported = array.tickets_under_way(device.mirror)
+  if arrival.overtakers.any(overtaker => unreported.has(overtaker)) { return }
+
+  if arrival.is_intact { array.acknowledge(ticket) } else { array.report_failure(ticket) }
 }
 
 fn restart(edit array: DirtyArray<Int>, edit device: Device, garbage: Int) {
