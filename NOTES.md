@@ -6,8 +6,10 @@
   fails. The mirror isn't up to date until the transfer is acknowledged.
 - **In what order do overlapping transfers reach a mirror?** A position that's written while it's
   under way goes into the next plan, so two transfers can carry different values for it. The package
-  takes the order of the caller's reports as the order of arrival. If the older one is acknowledged
-  last, the position becomes dirty again.
+  takes the older one to have arrived first, unless it's reported on last, and then the position
+  becomes dirty again. So if a link swaps them and the caller reports in the order of sending, the
+  mirror is called up to date while it has the older value. The other way is to send such a position
+  once more in any case, which is safe on any link, but a waste on one that keeps its order.
 - **What has a failed transfer done to the mirror?** The package assumes the worst, that it may have
   garbled its whole range. So the clean gaps that it bridged become dirty too.
 - **May the package use random numbers?** Two arrays that were built alike are equal values, so only
@@ -24,7 +26,7 @@
    the maximum length.
 3. No other set of transfers covers them for less, and a clean gap is bridged only when that pays.
 4. A write made after a transfer was planned stays dirty when that transfer is acknowledged.
-5. What a failed transfer carried is sent again.
+5. What a failed transfer carried is sent again, even if an older one is acknowledged afterward.
 6. Writing an equal value dirties nothing.
 7. Planning for one mirror, or reporting on its transfers, never changes what another is owed.
 8. An array refuses another array's mirror ids and tickets.

@@ -55,10 +55,11 @@ nothing. Values are compared by `==`, so -0.0 doesn't replace 0.0, and writing a
 ## What you have to do
 - **Report on every transfer.** Until you do, no plan repeats it. Report a failure only once the
   transfer can no longer arrive.
-- **If you plan again while transfers are under way, report in the order of arrival.** They may
-  overtake each other, and the array then resends what an older one overwrote. If you can't tell the
-  order, wait for one plan to end before you make the next. One plan's transfers never overlap, so
-  their order doesn't matter.
+- **If a transfer overtakes one from an earlier plan, report on the newer one first.** The array then
+  resends what the older one overwrote. If your link can reorder transfers and you can't tell when it
+  has, wait for one plan to end before you make the next. If it keeps their order, you can report in
+  any order, though that may cause a resend. One plan's transfers never overlap, so their order
+  doesn't matter.
 - **If you copy an array that has mirrors, let only one of the copies serve each device.** A copy has
   the same mirrors, so it accepts their ids and tickets. Any other array fails with `:unknown_mirror`.
 
@@ -83,16 +84,17 @@ for 100,000, and 0.4 s for all 8 million.
 - An acknowledgment cleans the positions that were waiting for that transfer. It never cleans a dirty
   one, so a write made after planning stays dirty. It only dirties one that a later transfer had
   already brought.
-- A failure dirties the transfer's range, apart from what's waiting for another transfer, and nothing
+- A failure dirties the transfer's range, apart from what's waiting for a later transfer, and nothing
   outside it.
 - `is_up_to_date` is true exactly when nothing is dirty and nothing is under way, and
   `tickets_under_way` lists just the tickets that were planned and not reported on, oldest first.
 - Planning or reporting for one mirror leaves the items and every other mirror as they were.
 - A call is refused only for a position outside the array, a mirror that it doesn't have or a ticket
   that isn't under way, and then it changes nothing.
-- If you do what's listed above, a device holds the array's value at every clean position, and so at
-  all of them when `is_up_to_date` is true. That holds after any sequence of calls, with transfers
-  that arrive in any order or garble their range (`mirror_through` in proved.stet).
+- If you do what's listed above, a device holds all of the array's values when `is_up_to_date` is
+  true. It holds the value at each clean position whenever you've reported on all that has reached
+  it. That's so after any sequence of calls, with transfers that arrive in any order or garble their
+  range, and reports that come late (`mirror_through` in proved.stet).
 - From any state, a mirror is up to date once you've reported on what's under way, made one more plan
   and acknowledged its transfers in turn, with no write meanwhile (`catch_up` in proved.stet).
 - Every call ends, and no index or sum goes out of range. The one panic that's left is a check at
@@ -101,14 +103,16 @@ for 100,000, and 0.4 s for all 8 million.
 ## Where the proofs stop
 - The planner's proof is the same for any type of item, and the rest are checked for arrays of Int.
   They assume the claims of Stet's own libraries, and that memory doesn't run out.
-- The proof about a device has one array, and takes each transfer to arrive just as it's reported.
+- The proof about a device has one array. It takes each transfer to arrive at most once, and a device
+  to lose what it holds only as you call `mark_all_dirty`.
 - It's proved that a mirror's id has a newly drawn stamp, and that an array refuses an id that it
   doesn't have. That two arrays don't draw the same stamp is a matter of chance: about 1 in 2^63 for
   each pair of mirrors.
 
 ## What's only tested
 - That two real arrays refuse each other's ids and tickets, and that a copy can price a plan.
-- That nothing is resent over a link that's reliable and in order, however many plans are under way.
+- That nothing is resent over a link that's reliable and in order, if the reports are in order too,
+  however many plans are under way.
 - That a long run is cut with its remainder last.
 - That the numbers last until an array has had 2^56 mirrors, or a mirror about as many transfers.
 - Which of the three problems a refused call fails with.

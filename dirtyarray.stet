@@ -259,8 +259,8 @@ pub fn DirtyArray.plan(edit self, mirror: MirrorId) -> Plan<T> fails Problem {
   Plan { transfers, cost: cover.cost }
 }
 
-// Records that a transfer has reached its mirror. If transfers from several plans are under way,
-// report on them in the order in which they got there, since the last to arrive wins.
+// Records that a transfer has reached its mirror. If a later plan's transfer overtook it, report on
+// that one first, since the last to arrive wins.
 pub fn DirtyArray.acknowledge(edit self, ticket: Ticket) fails Problem {
   spec before = old self
 
@@ -288,7 +288,7 @@ pub fn DirtyArray.acknowledge(edit self, ticket: Ticket) fails Problem {
 }
 
 // Records that a transfer has failed, and can no longer reach its mirror. It may have garbled any
-// of its range, so all of that becomes dirty, apart from what another transfer is still bringing.
+// of its range, so all of that becomes dirty, apart from what a later transfer is still bringing.
 pub fn DirtyArray.report_failure(edit self, ticket: Ticket) fails Problem {
   spec before = old self
 
@@ -299,16 +299,14 @@ pub fn DirtyArray.report_failure(edit self, ticket: Ticket) fails Problem {
     every position in range.start..range.end { not @is_clean(ticket.mirror, position) }
   }
 
-  // What was waiting for this transfer becomes dirty, as does what was clean in its range. Nothing
-  // else changes.
+  // Its range becomes dirty, apart from what's waiting for a later transfer. Nothing else changes.
   claim every position in 0..@items.size {
     was_clean = before.is_clean(ticket.mirror, position)
-    is_spoiled = was_clean and before.is_in_range(ticket, position)
+    is_spoiled = before.is_in_range(ticket, position)
+      and (was_clean or not before.is_outdated(ticket, position))
     @is_clean(ticket.mirror, position) == (was_clean and not is_spoiled)
       and @is_dirty(ticket.mirror, position)
-        == (before.is_dirty(ticket.mirror, position)
-          or before.is_waiting_for(ticket, position)
-          or is_spoiled)
+        == (before.is_dirty(ticket.mirror, position) or is_spoiled)
   }
 
   @report(ticket, :failed)

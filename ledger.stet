@@ -7,7 +7,8 @@ import ./planner {
 part proofs/ledger
 
 // A dirty position goes into the next plan. One that's under way has its present value in a
-// transfer that hasn't been reported on. The mirror holds the present value of a clean one.
+// transfer that hasn't been reported on. As far as the reports say, the mirror holds the present
+// value of a clean one.
 pub type Status = clean | dirty | under_way
 
 pub type Outcome = delivered | failed
@@ -240,8 +241,7 @@ pub fn Ledger.report(edit self, number: Size, outcome: Outcome) -> Bool {
       @dirty.has(position)
         == (before.dirty.has(position)
           or (sent.start <= position < sent.end
-            and (outcome == :failed or number < carrier)
-            and not @under_way.has(carrier)))
+            and if number < carrier { not @under_way.has(carrier) } else { outcome == :failed }))
     }
   }
 
@@ -251,18 +251,18 @@ pub fn Ledger.report(edit self, number: Size, outcome: Outcome) -> Bool {
       @dirty.has(n)
         == (before.dirty.has(n)
           or (range.start <= n < position
-            and (outcome == :failed or number < @carriers[n])
-            and not @under_way.has(@carriers[n])))
+            and if number < @carriers[n] {
+              not @under_way.has(@carriers[n])
+            } else {
+              outcome == :failed
+            }))
     }
 
+    // A newer carrier that's still under way arrives after this transfer, and puts the position
+    // right. An older one may have arrived already, so it's no help.
     carrier = @carriers[position]
-    may_be_wrong = match outcome {
-      :delivered => number < carrier
-      :failed => true
-    }
-
-    // A carrier that's still under way arrives after this transfer, and puts the position right.
-    if may_be_wrong and not @under_way.has(carrier) { @dirty.add(position) }
+    may_be_wrong = if number < carrier { not @under_way.has(carrier) } else { outcome == :failed }
+    if may_be_wrong { @dirty.add(position) }
   }
 
   true

@@ -69,6 +69,12 @@ test "a failure doesn't dirty what a newer transfer is still bringing" {
   expect ledger.report(older, :failed) and ledger.picture() == "Du.."
 }
 
+test "a failure dirties what it bridged, even if an older transfer is waiting to be reported" {
+  var ledger = Ledger.new(4)
+  _ = ledger.send([1, 3])
+  expect ledger.report(ledger.send([0, 2]), :failed) and ledger.picture() == "DDDu"
+}
+
 test "a transfer is reported on only once" {
   var ledger = Ledger.new(4)
   number = ledger.send([0])
