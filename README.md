@@ -90,7 +90,7 @@ for 100,000, and 0.4 s for all 8 million.
   `tickets_under_way` lists just the tickets that were planned and not reported on, oldest first.
 - Planning or reporting for one mirror leaves the items and every other mirror as they were.
 - A call is refused only for a position outside the array, a mirror that it doesn't have or a ticket
-  that isn't under way, and then it changes nothing.
+  that isn't under way. It then fails with that problem, and changes nothing.
 - If you do what's listed above, a device holds all of the array's values when `is_up_to_date` is
   true. It holds the value at each clean position whenever you've reported on all that has reached
   it. That's so after any sequence of calls, with transfers that arrive in any order or garble their
@@ -115,7 +115,6 @@ for 100,000, and 0.4 s for all 8 million.
   however many plans are under way.
 - That a long run is cut with its remainder last.
 - That the numbers last until an array has had 2^56 mirrors, or a mirror about as many transfers.
-- Which of the three problems a refused call fails with.
 - Items other than integers, with texts and floats.
 
 The times and sizes above were measured by hand. test/large.stet checks the plans for a 4K frame, but

@@ -108,7 +108,7 @@ pub fn DirtyArray.add_mirror(edit self, costs: Costs, is_up_to_date: Bool = fals
 // Forgets a mirror, along with any of its transfers that are under way.
 pub fn DirtyArray.remove_mirror(edit self, mirror: MirrorId) fails Problem {
   claim never panics
-  claim fails == not (old @mirrors).has(mirror)
+  claim if (old @mirrors).has(mirror) { succeeds } else { fails :unknown_mirror }
   claim not @mirrors.has(mirror) and @differs_only_in(mirror, old self)
 
   if @mirrors.swap_remove(mirror) is none { fail :unknown_mirror }
@@ -118,7 +118,7 @@ pub fn DirtyArray.remove_mirror(edit self, mirror: MirrorId) fails Problem {
 // Transfers that are under way still have to be reported on.
 pub fn DirtyArray.mark_all_dirty(edit self, mirror: MirrorId) fails Problem {
   claim never panics
-  claim fails == not (old @mirrors).has(mirror)
+  claim if (old @mirrors).has(mirror) { succeeds } else { fails :unknown_mirror }
   claim if succeeds {
     every position in 0..@items.size { @is_dirty(mirror, position) }
   }
@@ -133,7 +133,7 @@ pub fn DirtyArray.mark_all_dirty(edit self, mirror: MirrorId) fails Problem {
 // Stores a value and dirties its position for every mirror, unless it equals the one that's there.
 pub fn DirtyArray.set(edit self, position: Int, take value: T) fails Problem {
   claim never panics
-  claim fails == not 0 <= position < old @items.size
+  claim if 0 <= position < old @items.size { succeeds } else { fails :out_of_range }
   claim if fails or (old @items)[position] == old value { identical(self, old self) }
   claim if succeeds { @has_written(position, [old value], old self) }
 
@@ -147,7 +147,7 @@ pub fn DirtyArray.set(edit self, position: Int, take value: T) fails Problem {
 // a whole frame and have just the difference sent.
 pub fn DirtyArray.write(edit self, start: Int, values: [T]) fails Problem {
   claim never panics
-  claim fails == not 0 <= start <= old @items.size - values.size
+  claim if 0 <= start <= old @items.size - values.size { succeeds } else { fails :out_of_range }
   claim if fails { identical(self, old self) } else { @has_written(start, values, old self) }
 
   if not 0 <= start <= @items.size - values.size { fail :out_of_range }
@@ -160,7 +160,7 @@ pub fn DirtyArray.plan(edit self, mirror: MirrorId) -> Plan<T> fails Problem {
   spec before = old self
 
   claim never panics except [ledger.number_after]
-  claim fails == not before.mirrors.has(mirror)
+  claim if before.mirrors.has(mirror) { succeeds } else { fails :unknown_mirror }
   claim @differs_only_in(mirror, before)
   claim if succeeds {
     before.is_served_by(mirror, result) and before.is_cheapest(mirror, result)
@@ -266,6 +266,10 @@ pub fn DirtyArray.acknowledge(edit self, ticket: Ticket) fails Problem {
 
   claim never panics
   claim fails == not before.is_under_way(ticket)
+  claim if fails {
+    if before.mirrors.has(ticket.mirror) { fails :not_under_way } else { fails :unknown_mirror }
+  }
+
   claim @has_ended(ticket, before) and @differs_only_in(ticket.mirror, before)
 
   // A write made after the transfer was planned stays dirty.
@@ -294,6 +298,10 @@ pub fn DirtyArray.report_failure(edit self, ticket: Ticket) fails Problem {
 
   claim never panics
   claim fails == not before.is_under_way(ticket)
+  claim if fails {
+    if before.mirrors.has(ticket.mirror) { fails :not_under_way } else { fails :unknown_mirror }
+  }
+
   claim @has_ended(ticket, before) and @differs_only_in(ticket.mirror, before)
   claim if before.range_of(ticket) is some(range) {
     every position in range.start..range.end { not @is_clean(ticket.mirror, position) }
@@ -320,6 +328,10 @@ fn DirtyArray.report(edit self, ticket: Ticket, outcome: Outcome) fails Problem 
 pub fn DirtyArray.status(self, mirror: MirrorId, position: Int) -> Status fails Problem {
   claim never panics
   claim succeeds == (@mirrors.has(mirror) and 0 <= position < @items.size)
+  claim if fails {
+    if @mirrors.has(mirror) { fails :out_of_range } else { fails :unknown_mirror }
+  }
+
   claim if succeeds {
     (result == :dirty) == @is_dirty(mirror, position)
       and (result == :clean) == @is_clean(mirror, position)
@@ -333,7 +345,7 @@ pub fn DirtyArray.status(self, mirror: MirrorId, position: Int) -> Status fails 
 // Returns true if nothing is dirty and no transfer is under way, so the mirror holds the items.
 pub fn DirtyArray.is_up_to_date(self, mirror: MirrorId) -> Bool fails Problem {
   claim never panics
-  claim succeeds == @mirrors.has(mirror)
+  claim if @mirrors.has(mirror) { succeeds } else { fails :unknown_mirror }
   claim if succeeds and result {
     every position in 0..@items.size { @is_clean(mirror, position) }
   }
@@ -351,7 +363,7 @@ pub fn DirtyArray.is_up_to_date(self, mirror: MirrorId) -> Bool fails Problem {
 // Returns the tickets that haven't been reported on, oldest first. If a link drops, fail them all.
 pub fn DirtyArray.tickets_under_way(self, mirror: MirrorId) -> List<Ticket> fails Problem {
   claim never panics
-  claim succeeds == @mirrors.has(mirror)
+  claim if @mirrors.has(mirror) { succeeds } else { fails :unknown_mirror }
   claim if succeeds {
     every ticket: Ticket {
       result.has(ticket) == (ticket.mirror == mirror and @is_under_way(ticket))
