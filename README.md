@@ -80,7 +80,7 @@ for 100,000, and 0.4 s for all 8 million.
 - A mirror keeps the costs that it was added with, and stays until you remove it. Its id is never
   used again.
 - Writing an equal value changes nothing. Any other write is stored, and dirties just its own
-  positions, for every mirror.
+  positions, for every mirror. No call changes an item without dirtying it for every mirror.
 - An acknowledgment cleans the positions that were waiting for that transfer. It never cleans a dirty
   one, so a write made after planning stays dirty. It only dirties one that a later transfer had
   already brought.

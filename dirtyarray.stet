@@ -72,6 +72,14 @@ pub type DirtyArray<T: Owned + Copy + Equal> {
       if (old @mirrors).has(id) { @mirrors.has(id) }
     }
   }
+  // No method changes an item behind a mirror's back.
+  claim every pub method {
+    @items.size == old @items.size and every position, item in @items {
+      identical(item, (old @items)[position]) or every id: MirrorId {
+        if @mirrors.has(id) { @is_dirty(id, position) }
+      }
+    }
+  }
   // A call that's refused changes nothing.
   claim every pub method except [add_mirror] {
     if fails { identical(self, old self) }
