@@ -16,7 +16,7 @@ pub type Step =
 
 // The same calls, for the array's other mirrors.
 pub type OtherStep =
-  | add(Costs)
+  | add(costs: Costs, is_up_to_date: Bool)
   | plan(MirrorId)
   | acknowledge(Ticket)
   | report_failure(Ticket)
@@ -185,7 +185,7 @@ fn change_other(edit array: DirtyArray<Int>, device: Device, change: OtherStep) 
   claim is_tracked(array, device)
 
   match change {
-    :add(costs) => _ = array.add_mirror(costs)
+    :add(costs, is_up_to_date) => _ = array.add_mirror(costs, is_up_to_date)
     :plan(other) => if other != device.mirror { _ = array.plan(other) }
     :acknowledge(ticket) => if ticket.mirror != device.mirror { array.acknowledge(ticket) }
     :report_failure(ticket) => if ticket.mirror != device.mirror { array.report_failure(ticket) }
