@@ -18,7 +18,15 @@
   which needs no grant, but fails silently when two get the same name.
 - **Does a copy of an array have the same mirrors?** Here it does, so a copy can be used to price a
   plan. Both copies then accept those mirrors' ids and tickets, and rule 1 only holds if just one of
-  them serves the device.
+  them serves the device. Going back to a saved copy, as an undo might, calls a mirror up to date
+  while its device shows the undone write, and a priced plan's ticket can settle a real transfer. The
+  other way is a `unique type`, which makes any copy a compile error, and so rules out pricing too.
+- **Which floats are equal?** Here it's whatever `==` says. So writing -0.0 over 0.0 is dropped, and
+  a NaN that's written in every frame is sent in every frame. The other way is to have callers pass
+  a comparison. Today they can store the bits, or a record with its own `equals`.
+- **Should a `must not panic` program be able to use the package?** It can't, because `add_mirror`
+  and `plan` panic once 2^56 numbers have been used. The other way is a fourth problem for them to
+  fail with, which would be `add_mirror`'s only one, for a limit that's centuries away.
 
 ## Rules that must always hold
 1. A mirror that's called up to date holds exactly what the array holds.
@@ -32,6 +40,7 @@
 8. An array refuses another array's mirror ids and tickets.
 9. A mirror keeps the costs that it was added with.
 10. Once nothing is under way, one plan that arrives whole brings a mirror up to date.
+11. A program that uses the package can be released.
 
 ## Other rules
 - A long run is cut into full transfers, with the remainder last.

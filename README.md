@@ -6,7 +6,8 @@ transfers, and tell it how each one ended.
 
 Add it to a Stet program with `stet add PATH_TO_THIS_FOLDER local/dirtyarray`. Then write
 `may use Random.below` under its entry in your package.stet. It draws one number for each mirror, so
-that an array can refuse another's mirror ids and tickets.
+that an array can refuse another's mirror ids and tickets. Your first `stet prove` or release takes
+about 40 s longer, since it proves the planner again.
 
 ```stet
 import local/dirtyarray { Costs, DirtyArray }
@@ -62,13 +63,15 @@ nothing. Values are compared by `==`, so -0.0 doesn't replace 0.0, and writing a
   doesn't matter.
 - **If you copy an array that has mirrors, let only one of the copies serve each device.** A copy has
   the same mirrors, so it accepts their ids and tickets. Any other array fails with `:unknown_mirror`.
+  To undo, `write` the old items back. An old copy of the array doesn't know what's been sent since.
 
 ## Time and memory
 A write takes constant time for each mirror. A plan scans one bit for each position, and then takes
 time in proportion to the items that it sends. A report takes time in proportion to its transfer.
 Each mirror takes a little over 8 bytes for each position, and planning borrows about 16 more for
-each dirty one. On a 4K frame (bench/main.stet), a plan took 0.5 ms for 1,000 scattered pixels, 14 ms
-for 100,000, and 0.4 s for all 8 million.
+each dirty one. Each transfer takes about 120 bytes more. On a 4K frame (bench/main.stet), a plan took
+0.5 ms for 1,000 scattered pixels, 14 ms for 100,000, and 0.4 s for all 8 million. With a `max_length`
+of 1, and so 8 million transfers, it took 2.2 s and 1.2 GB.
 
 ## What's proved
 - A plan's transfers carry the present value of every dirty position. They're in order, don't
@@ -107,7 +110,7 @@ for 100,000, and 0.4 s for all 8 million.
   to lose what it holds only as you call `mark_all_dirty`.
 - It's proved that a mirror's id has a newly drawn stamp, and that an array refuses an id that it
   doesn't have. That two arrays don't draw the same stamp is a matter of chance: about 1 in 2^63 for
-  each pair of mirrors.
+  each pair of mirrors. In a test with parameters, Stet makes up the stamps, and they may be equal.
 
 ## What's only tested
 - That two real arrays refuse each other's ids and tickets, and that a copy can price a plan.
@@ -116,6 +119,7 @@ for 100,000, and 0.4 s for all 8 million.
 - That a long run is cut with its remainder last.
 - That the numbers last until an array has had 2^56 mirrors, or a mirror about as many transfers.
 - Items other than integers, with texts and floats.
+- That another program can be released with the package, for the two that test/user.sh tries.
 
 The times and sizes above were measured by hand. test/large.stet checks the plans for a 4K frame, but
 not how long they take.
