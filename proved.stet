@@ -33,8 +33,9 @@ pub data Device {
   arrived: Map<Ticket, Arrival> = Map(),
 }
 
-// The overtakers are the newer transfers that got there first.
-pub data Arrival { is_intact: Bool, overtakers: List<Ticket> }
+// The overtakers are the newer transfers that got to the position first. A transfer that doesn't
+// have the position has none.
+pub data Arrival { is_intact: Bool, has_position: Bool, overtakers: List<Ticket> }
 
 // Adds a mirror and takes the steps. Whatever they are, the device then has the array's value at
 // the position if that's clean, and what has arrived has been reported on. The position can be any,
@@ -80,8 +81,10 @@ spec fn is_tracked(array: DirtyArray<Int>, device: Device) -> Bool {
       array.accounts_for(device.mirror, transfer)
         and (array.is_under_way(transfer.ticket) or device.arrived.has(transfer.ticket))
     })
-    and (every ticket, _ in device.arrived {
-      ticket.mirror == device.mirror and array.has_issued(ticket)
+    and (every ticket, arrival in device.arrived {
+      ticket.mirror == device.mirror
+        and array.has_issued(ticket)
+        and if array.is_in_range(ticket, device.position) { arrival.has_position }
     })
     and (device.held == array.items[device.position] or will_be_mended(array, device))
 }
@@ -150,11 +153,16 @@ fn arrive(array: DirtyArray<Int>, edit device: Device, which: Int, garbage: Int?
 
   transfer = device.planned.get(which) else return
   if device.arrived.has(transfer.ticket) { return }
-  overtakers = device.arrived.keys().filter(ticket => ticket.number > transfer.ticket.number)
-  device.arrived[transfer.ticket] = Arrival { is_intact: garbage is none, overtakers }
+  var arrival = Arrival { is_intact: garbage is none, has_position: false, overtakers: [] }
   if transfer.values.get(device.position - transfer.start) is some(value) {
     device.held = garbage else value
+    arrival.has_position = true
+    arrival.overtakers = device.arrived.keys().filter(
+      ticket => ticket.number > transfer.ticket.number and device.arrived[ticket].has_position
+    )
   }
+
+  device.arrived[transfer.ticket] = arrival
 }
 
 fn report(edit array: DirtyArray<Int>, device: Device, which: Int) {
