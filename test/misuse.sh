@@ -1,5 +1,6 @@
 #!/bin/sh
-# Checks that a user's program doesn't build if it could leave two arrays with the same mirror.
+# Checks that a user's program doesn't build if it could leave two arrays with the same mirror, or
+# get a ticket that the mirror's own array didn't issue.
 set -eu
 package=$PWD
 program=$(mktemp -d)
@@ -13,9 +14,12 @@ echo '  may use Random.below' >> package.stet
 build() {
   cat - > body.txt
   cat > src/main.stet <<END
-import local/dirtyarray { Costs, DirtyArray }
+import local/dirtyarray { Costs, DirtyArray, Ticket }
 
 data Screen { row: DirtyArray<Int> }
+
+fn needs_copy<T: Copy>(_value: T) {}
+fn use_up<T: Owned>(take _value: T) {}
 
 fn main() {
   var row = DirtyArray.new(List.filled(4, 0))
@@ -72,6 +76,52 @@ refuses 'filling a list' '`List.filled` needs a type that can be copied' <<'END'
 - rows = List.filled(2, row)
 + rows: List<DirtyArray<Int>> = [row]
   Console.print("{rows[0].is_up_to_date(mirror)}")
+END
+
+# Whatever copies a value, here or in a library, needs its type to be Copy. So nothing that holds an
+# array may be, and nothing may be used again once it has been given away.
+for holder in 'take row' 'Screen { row }' '(1, row)' '[row]' 'Box.of(row)' \
+  'List.filled_by(1, _ => DirtyArray<Int>.new([1]))' \
+  'if row.is_up_to_date(mirror) { take row } else { none }'
+do
+  refuses "copying $holder" '`needs_copy` needs a type that can be copied' <<END
+  holder = $holder
+- needs_copy(holder)
+  use_up(holder)
+END
+
+  refuses "using $holder twice" '`holder` was moved' <<END
+  holder = $holder
+- use_up(holder)
+  use_up(holder)
+END
+done
+
+# A Frozen is Copy whatever it holds, since its owners share one value until one of them edits it.
+refuses 'editing a shared array' 'needs a type that can be copied' <<'END'
+  first = Frozen.of(row)
+  var second = copy first
+- second.edit_value(shared => shared.set(1, 7))
+  Console.print("{first.is_up_to_date(mirror)} {second.is_up_to_date(mirror)}")
+END
+
+refuses 'building an array from the parts of another' 'private-field' <<'END'
+- use_up(DirtyArray { ..row })
+  use_up(row)
+END
+
+refuses 'making up a ticket' 'Only its own module can build a `Ticket`' <<'END'
+  row.set(1, 7)
+- _ = row.plan(mirror)
+- row.acknowledge(Ticket { mirror, number: 1 })
++ row.acknowledge(row.plan(mirror).transfers[0].ticket)
+END
+
+refuses "turning one mirror's ticket into another's" 'private-field' <<'END'
+  other = row.add_mirror(costs)
+  var ticket = row.plan(other).transfers[0].ticket
+- ticket.mirror = mirror
+  row.acknowledge(ticket)
 END
 
 [ "$failures" -eq 0 ]
