@@ -16,11 +16,6 @@
   something from outside can tell their tickets apart. `add_mirror` draws a 63-bit stamp, and a
   program has to grant `Random.below` for that. The other way is to have callers name each array,
   which needs no grant, but fails silently when two get the same name.
-- **Does a copy of an array have the same mirrors?** Here it does, so a copy can be used to price a
-  plan. Both copies then accept those mirrors' ids and tickets, and rule 1 only holds if just one of
-  them serves the device. Going back to a saved copy, as an undo might, calls a mirror up to date
-  while its device shows the undone write, and a priced plan's ticket can settle a real transfer. The
-  other way is a `unique type`, which makes any copy a compile error, and so rules out pricing too.
 - **Which floats are equal?** Here it's whatever `==` says. So writing -0.0 over 0.0 is dropped, and
   a NaN that's written in every frame is sent in every frame. The other way is to have callers pass
   a comparison. Today they can store the bits, or a record with its own `equals`.
@@ -41,6 +36,8 @@
 9. A mirror keeps the costs that it was added with.
 10. Once nothing is under way, one plan that arrives whole brings a mirror up to date.
 11. A program that uses the package can be released.
+12. A mirror belongs to one array alone. No program can take an array back to before a transfer was
+    planned, or get a ticket for its mirror from anywhere else.
 
 ## Other rules
 - A long run is cut into full transfers, with the remainder last.

@@ -61,9 +61,16 @@ nothing. Values are compared by `==`, so -0.0 doesn't replace 0.0, and writing a
   has, wait for one plan to end before you make the next. If it keeps their order, you can report in
   any order, though that may cause a resend. One plan's transfers never overlap, so their order
   doesn't matter.
-- **If you copy an array that has mirrors, let only one of the copies serve each device.** A copy has
-  the same mirrors, so it accepts their ids and tickets. Any other array fails with `:unknown_mirror`.
-  To undo, `write` the old items back. An old copy of the array doesn't know what's been sent since.
+
+## An array can't be copied
+A copy wouldn't know what its mirrors were sent afterward, so a program that copies an array, or
+anything that holds one, doesn't build. Nor can one go in `shared_state`, which copies what it holds.
+You can move, lend, return and drop an array, and keep it in a record or a list. Its items, mirror
+ids, tickets, costs, transfers and plans can all be copied.
+- **To undo,** keep `saved = copy row.items`, and later call `row.write(0, saved)`. What that changes
+  is dirty, like any other write, so the mirrors are undone too.
+- **To start a second array from the same items,** call `DirtyArray.new(copy row.items)`. It has no
+  mirrors until you add them, and it refuses the first one's ids and tickets with `:unknown_mirror`.
 
 ## Time and memory
 A write takes constant time for each mirror. A plan scans one bit for each position, and then takes
@@ -113,7 +120,9 @@ of 1, and so 8 million transfers, it took 2.2 s and 1.2 GB.
   each pair of mirrors. In a test with parameters, Stet makes up the stamps, and they may be equal.
 
 ## What's only tested
-- That two real arrays refuse each other's ids and tickets, and that a copy can price a plan.
+- That two real arrays refuse each other's ids and tickets.
+- That a program can't copy an array or make up a ticket. The compiler checks that in each program,
+  and test/misuse.sh tries it. Stet lets test code write `copy` all the same, so don't do so there.
 - That nothing is resent over a link that's reliable and in order, if the reports are in order too,
   however many plans are under way.
 - That a long run is cut with its remainder last.

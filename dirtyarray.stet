@@ -51,7 +51,9 @@ Problem is Shown {
 
 type Mirror { costs: Costs, ledger: Ledger }
 
-pub type DirtyArray<T: Owned + Copy + Equal> {
+// An array can't be copied, since a copy would share its mirrors and not know what they were sent
+// afterward. To undo, or to start a second array, copy its items.
+pub unique type DirtyArray<T: Owned + Copy + Equal> {
   pub readonly items: List<T>,
   mirrors: Map<MirrorId, Mirror>,
   mirrors_added: Size,

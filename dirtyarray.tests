@@ -1,9 +1,10 @@
 const costs = Costs { per_transfer: 3, per_item: 1, max_length: 4 }
+const wire = Costs { per_transfer: 4, per_item: 1, max_length: 16 }
 
 // Returns an array of zeros, and a mirror that's up to date.
-fn mirrored(size: Size) -> (DirtyArray<Int>, MirrorId) {
+fn mirrored(size: Size, link: Costs = costs) -> (DirtyArray<Int>, MirrorId) {
   var array = DirtyArray.new(List.filled(size, 0))
-  mirror = array.add_mirror(costs, is_up_to_date: true)
+  mirror = array.add_mirror(link, is_up_to_date: true)
   (array, mirror)
 }
 
@@ -179,8 +180,9 @@ test "a ticket or a mirror's id is refused by another array, however alike they 
   expect first.is_up_to_date(first_mirror)
 }
 
-test "copies of an array don't share the mirrors that are added afterward" {
-  var rows = List.filled(2, DirtyArray<Int>.new([1, 2]))
+test "arrays that start from the same items don't share their mirrors" {
+  first = DirtyArray<Int>.new([1, 2])
+  var rows = List.filled_by(2, _ => DirtyArray.new(first.items))
   var tickets = List<Ticket>()
   for edit row in rows {
     mirror = row.add_mirror(costs)
@@ -191,14 +193,34 @@ test "copies of an array don't share the mirrors that are added afterward" {
   expect_to_refuse(edit rows[1], tickets[0])
 }
 
-test "a copy can price a plan, and the original still has everything to send" {
-  var (array, mirror) = mirrored(4)
+test "writing saved items back undoes a change on the mirror too" {
+  var (array, mirror) = mirrored(4, wire)
+  saved = copy array.items
   array.set(1, 7)
-  var trial = copy array
-  priced = trial.plan(mirror)
-  expect priced.cost == 4
-  expect array.acknowledge(priced.transfers[0].ticket) fails :not_under_way
-  expect contents(array.plan(mirror)) == "1:[7]"
+  array.acknowledge(array.plan(mirror).transfers[0].ticket)
+  array.write(0, saved)
+  expect not array.is_up_to_date(mirror)
+  plan = array.plan(mirror)
+  expect contents(plan) == "1:[0]"
+  array.acknowledge(plan.transfers[0].ticket)
+  expect array.is_up_to_date(mirror)
+}
+
+data Screen { row: DirtyArray<Int> }
+
+fn with_a_transfer_under_way() -> (DirtyArray<Int>, Ticket) {
+  var (array, mirror) = mirrored(4, wire)
+  array.set(1, 7)
+  ticket = array.plan(mirror).transfers[0].ticket
+  (array, ticket)
+}
+
+test "an array keeps its mirrors and tickets when it's moved" {
+  (row, ticket) = with_a_transfer_under_way()
+  screen = Screen { row }
+  var screens: List<Screen> = [screen]
+  screens[0].row.acknowledge(ticket)
+  expect screens[0].row.is_up_to_date(ticket.mirror)
 }
 
 test "a value that's changed back while it's under way is sent again" {

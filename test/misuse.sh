@@ -124,4 +124,10 @@ refuses "turning one mirror's ticket into another's" 'private-field' <<'END'
   row.acknowledge(ticket)
 END
 
+build <<'END' || complain "only the array itself can't be copied"
+  row.set(1, 7)
+  plan = row.plan(mirror)
+  needs_copy((row.items, mirror, costs, plan, plan.transfers[0], plan.transfers[0].ticket))
+END
+
 [ "$failures" -eq 0 ]
