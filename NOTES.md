@@ -38,6 +38,8 @@
 11. A program that uses the package can be released.
 12. A mirror belongs to one array alone. No program can take an array back to before a transfer was
     planned, or get a ticket for its mirror from anywhere else.
+13. A price is exactly the cost of the plan that would be made at that moment, and asking for it
+    changes nothing.
 
 ## Other rules
 - A long run is cut into full transfers, with the remainder last.

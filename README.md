@@ -42,6 +42,7 @@ demo/main.stet is a longer example, with two mirrors, a write during a transfer 
 | `add_mirror(costs)` | Adds a mirror that needs everything, or nothing with `is_up_to_date: true`. |
 | `set(position, value)`, `write(start, values)` | Stores the values that differ, and dirties their positions for every mirror. |
 | `plan(mirror)` | Returns the cheapest `transfers` and their `cost`, and puts the dirty positions under way. Each transfer has a `start`, its own copy of the `values`, and a `ticket`. |
+| `price(mirror)` | Returns the `cost` that `plan` would return now, which is 0 if nothing is dirty. It changes nothing. |
 | `acknowledge(ticket)` | Says that a transfer arrived. |
 | `report_failure(ticket)` | Says that it failed, so that its range is sent again. |
 | `status(mirror, position)` | Returns `:clean`, `:dirty` or `:under_way`. |
@@ -69,6 +70,8 @@ You can move, lend, return and drop an array, and keep it in a record or a list.
 ids, tickets, costs, transfers and plans can all be copied.
 - **To undo,** keep `saved = copy row.items`, and later call `row.write(0, saved)`. What that changes
   is dirty, like any other write, so the mirrors are undone too.
+- **To price a plan without making it,** call `row.price(mirror)`. It only reads the array, so it
+  issues no ticket, and what was dirty stays dirty.
 - **To start a second array from the same items,** call `DirtyArray.new(copy row.items)`. It has no
   mirrors until you add them, and it refuses the first one's ids and tickets with `:unknown_mirror`.
 

@@ -164,6 +164,15 @@ pub fn DirtyArray.write(edit self, start: Int, values: [T]) fails Problem {
   for offset, value in values { @set(start + offset, value) }
 }
 
+// Returns the `cost` that `plan` would return now, without putting anything under way.
+pub fn DirtyArray.price(self, mirror: MirrorId) -> i128 fails Problem {
+  claim never panics
+  claim if @mirrors.has(mirror) { succeeds } else { fails :unknown_mirror }
+
+  found = @mirrors.get(mirror) else fail :unknown_mirror
+  found.ledger.price(found.costs)
+}
+
 // Returns the cheapest transfers that cover the mirror's dirty positions, and puts them under way.
 // Each has to be passed to `acknowledge` or `report_failure`, since no later plan repeats it.
 pub fn DirtyArray.plan(edit self, mirror: MirrorId) -> Plan<T> fails Problem {

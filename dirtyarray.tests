@@ -16,6 +16,7 @@ fn contents(plan: Plan<Int>) -> Text {
 fn expect_to_refuse(edit array: DirtyArray<Int>, ticket: Ticket) {
   expect array.acknowledge(ticket) fails :unknown_mirror
   expect array.report_failure(ticket) fails :unknown_mirror
+  expect array.price(ticket.mirror) fails :unknown_mirror
   expect array.plan(ticket.mirror) fails :unknown_mirror
   expect array.status(ticket.mirror, 0) fails :unknown_mirror
   expect array.is_up_to_date(ticket.mirror) fails :unknown_mirror
@@ -199,7 +200,7 @@ test "writing saved items back undoes a change on the mirror too" {
   array.set(1, 7)
   array.acknowledge(array.plan(mirror).transfers[0].ticket)
   array.write(0, saved)
-  expect not array.is_up_to_date(mirror)
+  expect not array.is_up_to_date(mirror) and array.price(mirror) == 5
   plan = array.plan(mirror)
   expect contents(plan) == "1:[0]"
   array.acknowledge(plan.transfers[0].ticket)
@@ -230,4 +231,41 @@ test "a value that's changed back while it's under way is sent again" {
   array.set(1, 0)
   array.acknowledge(ticket)
   expect contents(array.plan(mirror)) == "1:[0]"
+}
+
+test "a price is the cost of the next plan, and asking for it changes nothing" {
+  var (array, mirror) = mirrored(32, wire)
+  expect array.price(mirror) == 0
+  array.set(3, 7)
+  array.write(5, [8, 9])
+  array.set(20, 1)
+  expect array.price(mirror) == 13 and array.price(mirror) == 13
+  expect array.status(mirror, 3) == :dirty and array.tickets_under_way(mirror).is_empty()
+  plan = array.plan(mirror)
+  expect contents(plan) == "3:[7, 0, 8, 9] 20:[1]" and plan.cost == 13
+  expect array.price(mirror) == 0 and not array.is_up_to_date(mirror)
+
+  // It follows failures and writes, and each mirror has its own.
+  array.report_failure(plan.transfers[0].ticket)
+  expect array.price(mirror) == 8
+  array.set(8, 1)
+  expect array.price(mirror) == 10
+  far = array.add_mirror(Costs { ..wire, per_transfer: 20 })
+  expect array.price(far) == 72 and array.price(mirror) == 10
+}
+
+test "only an array's own mirrors have a price" {
+  var (array, mirror) = mirrored(4, wire)
+  second = DirtyArray.new(copy array.items)
+  expect second.price(mirror) fails :unknown_mirror
+  array.remove_mirror(mirror)
+  expect array.price(mirror) fails :unknown_mirror
+}
+
+test "a price can be more than an Int holds" {
+  var array = DirtyArray<Int>.new([1, 2])
+  most = Int.max_value()
+  mirror = array.add_mirror(Costs { per_transfer: most, per_item: most, max_length: 1 })
+  expect array.price(mirror) == 36893488147419103228
+  expect array.plan(mirror).cost == 36893488147419103228
 }

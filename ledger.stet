@@ -127,6 +127,11 @@ pub fn Ledger.mark_all_dirty(edit self) {
   _ = @dirty.add_range(0, @carriers.size)
 }
 
+// Returns what `plan` would cost now.
+pub fn Ledger.price(self, costs: Costs) -> i128 {
+  planner.cheapest_cover(@dirty.list(), costs).cost
+}
+
 // Covers the dirty positions, and puts them under way. The ranges' transfers take consecutive
 // numbers, from the `next_number` before the call.
 pub fn Ledger.plan(edit self, costs: Costs) -> Cover {

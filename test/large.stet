@@ -3,8 +3,9 @@ import dirtyarray { Costs, DirtyArray, MirrorId }
 
 const size = 3840 * 2160
 
-// Carries out a plan, and returns true if it had this cost and left the device right.
+// Carries out a plan, and returns true if it had this price and cost, and left the device right.
 fn catches_up(edit frame: DirtyArray<u8>, mirror: MirrorId, edit device: [u8], cost: Int) -> Bool {
+  if frame.price(mirror) != cost { return false }
   plan = frame.plan(mirror)
   for transfer in reverse plan.transfers {
     for offset, value in transfer.values { device[transfer.start + offset] = value }

@@ -22,4 +22,4 @@ release
 
 sed 's|import dirtyarray|import local/dirtyarray|' "$package/tests/every_call.stet" > src/main.stet
 release
-[ "$(out/main)" = 'clean true' ]
+[ "$(out/main)" = '12 clean true' ]

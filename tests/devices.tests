@@ -58,6 +58,7 @@ fn World.store(edit self, start: Position, values: [Int]) {
 fn World.plan(edit self, which: Which) {
   before = @statuses(which)
   edit device = @devices[which]
+  price = @array.price(device.mirror)
   plan = @array.plan(device.mirror)
   var owed = before.map(status => status == :dirty), reached = 0, cost = 0
   for transfer in plan.transfers {
@@ -71,7 +72,7 @@ fn World.plan(edit self, which: Which) {
     device.inbound.push(transfer)
   }
 
-  expect not owed.has(true) and plan.cost == cost
+  expect not owed.has(true) and plan.cost == cost and price == cost
   expect @statuses(which)
     == before.map(status => if status == :dirty { :under_way } else { status })
 }

@@ -31,7 +31,8 @@ fn main() {
   _ = send_all(edit board, sign)
   for ticket in board.tickets_under_way(sign) { settle(edit board, ticket, false) }
   board.mark_all_dirty(sign)
+  price = board.price(sign)
   for ticket in send_all(edit board, sign) { settle(edit board, ticket, true) }
-  Console.print("{board.status(sign, 6)} {board.is_up_to_date(sign)}")
+  Console.print("{price} {board.status(sign, 6)} {board.is_up_to_date(sign)}")
   board.remove_mirror(sign)
 }
