@@ -88,6 +88,8 @@ of 1, and so 8 million transfers, it took 2.2 s and 1.2 GB.
   overlap, and keep within the array and the maximum length.
 - A plan costs what it says, and no other ranges within that length cover the dirty positions for
   less. A tie goes to the fewest items, and then to the fewest transfers.
+- A price is exactly the cost of the plan that would be made next (`price_then_plan` in proved.stet),
+  and is 0 if nothing is dirty. Asking for it can't change the array, which is only lent for reading.
 - Each transfer starts and ends on a dirty position, and every gap that it bridges costs less than
   another transfer would.
 - A mirror keeps the costs that it was added with, and stays until you remove it. Its id is never

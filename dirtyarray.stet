@@ -168,6 +168,9 @@ pub fn DirtyArray.write(edit self, start: Int, values: [T]) fails Problem {
 pub fn DirtyArray.price(self, mirror: MirrorId) -> i128 fails Problem {
   claim never panics
   claim if @mirrors.has(mirror) { succeeds } else { fails :unknown_mirror }
+  claim if succeeds and (every position in 0..@items.size { not @is_dirty(mirror, position) }) {
+    result == 0
+  }
 
   found = @mirrors.get(mirror) else fail :unknown_mirror
   found.ledger.price(found.costs)

@@ -55,6 +55,20 @@ pub spec fn covers_all(ranges: [Range], positions: BitSet) -> Bool {
   }
 }
 
+// Some ranges within the limit cover the dirty positions at this cost, and none do so for less.
+pub spec fn is_least_cost(cost: Int, dirty: BitSet, costs: Costs) -> Bool {
+  (any ranges: List<Range> {
+    are_short_enough(ranges, costs)
+      and covers_all(ranges, dirty)
+      and cost == total_cost(ranges, costs)
+  })
+    and every other: List<Range> {
+      if are_short_enough(other, costs) and covers_all(other, dirty) {
+        cost <= total_cost(other, costs)
+      }
+    }
+}
+
 // Each gap between the dirty positions in this range costs less to send than another transfer
 // would.
 pub spec fn bridges_pay(first: Int, limit: Int, dirty: BitSet, costs: Costs) -> Bool {
@@ -129,6 +143,8 @@ pub fn Ledger.mark_all_dirty(edit self) {
 
 // Returns what `plan` would cost now.
 pub fn Ledger.price(self, costs: Costs) -> i128 {
+  claim is_least_cost(result, @dirty, costs)
+
   planner.cheapest_cover(@dirty.list(), costs).cost
 }
 

@@ -260,3 +260,13 @@ spec fn awaits_only(
       }
     }
 }
+
+// In any state, a mirror's price is the cost of the plan that's made next. `price` only reads the
+// array, so it can't have changed that plan.
+pub fn price_then_plan(edit array: DirtyArray<Int>, mirror: MirrorId) -> Bool {
+  proved require array.has_mirror(mirror)
+  claim succeeds and result
+
+  price = array.price(mirror)
+  array.plan(mirror).cost == price
+}

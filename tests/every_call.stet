@@ -14,6 +14,13 @@ fn send_all(edit board: DirtyArray<Cell>, mirror: MirrorId) -> List<Ticket> {
   board.plan(mirror).transfers.map(transfer => transfer.ticket)
 }
 
+fn price_after_sending(edit board: DirtyArray<Cell>, mirror: MirrorId) -> i128 {
+  claim if succeeds { result == 0 }
+
+  _ = send_all(edit board, mirror)
+  board.price(mirror)
+}
+
 fn settle(edit board: DirtyArray<Cell>, ticket: Ticket, has_arrived: Bool) {
   claim not board.is_under_way(ticket)
   claim every position in 0..board.items.size {
@@ -28,7 +35,7 @@ fn main() {
   sign = board.add_mirror(Costs { per_transfer: 2, per_item: 1, max_length: 4 })
   board.set(0, Cell { label: "Leeds", brightness: 1.0 })
   board.write(6, [Cell { label: "York", brightness: 0.5 }])
-  _ = send_all(edit board, sign)
+  _ = price_after_sending(edit board, sign)
   for ticket in board.tickets_under_way(sign) { settle(edit board, ticket, false) }
   board.mark_all_dirty(sign)
   price = board.price(sign)
