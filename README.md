@@ -69,11 +69,13 @@ anything that holds one, doesn't build. Nor can one go in `shared_state`, which 
 You can move, lend, return and drop an array, and keep it in a record or a list. Its items, mirror
 ids, tickets, costs, transfers and plans can all be copied.
 - **To undo,** keep `saved = copy row.items`, and later call `row.write(0, saved)`. What that changes
-  is dirty, like any other write, so the mirrors are undone too.
+  is dirty, like any other write, so the next plan undoes it on the mirror too.
 - **To price a plan without making it,** call `row.price(mirror)`. It only reads the array, so it
   issues no ticket, and what was dirty stays dirty.
 - **To start a second array from the same items,** call `DirtyArray.new(copy row.items)`. It has no
   mirrors until you add them, and it refuses the first one's ids and tickets with `:unknown_mirror`.
+
+Stet does let a test write `copy row`. Don't, since such a copy can call a stale mirror up to date.
 
 ## Time and memory
 A write takes constant time for each mirror. A plan scans one bit for each position, and then takes
@@ -81,7 +83,8 @@ time in proportion to the items that it sends. A report takes time in proportion
 Each mirror takes a little over 8 bytes for each position, and planning borrows about 16 more for
 each dirty one. Each transfer takes about 120 bytes more. On a 4K frame (bench/main.stet), a plan took
 0.5 ms for 1,000 scattered pixels, 14 ms for 100,000, and 0.4 s for all 8 million. With a `max_length`
-of 1, and so 8 million transfers, it took 2.2 s and 1.2 GB.
+of 1, and so 8 million transfers, it took 2.2 s and 1.2 GB. A price is just the planning, with no
+tickets and no items copied. It took 4 ms for the 100,000 pixels, and 0.2 s for them all.
 
 ## What's proved
 - A plan's transfers carry the present value of every dirty position. They're in order, don't
@@ -123,11 +126,12 @@ of 1, and so 8 million transfers, it took 2.2 s and 1.2 GB.
 - It's proved that a mirror's id has a newly drawn stamp, and that an array refuses an id that it
   doesn't have. That two arrays don't draw the same stamp is a matter of chance: about 1 in 2^63 for
   each pair of mirrors. In a test with parameters, Stet makes up the stamps, and they may be equal.
+  So may those of a program that provides `Random` itself, from a seed that it uses twice.
 
 ## What's only tested
 - That two real arrays refuse each other's ids and tickets.
 - That a program can't copy an array or make up a ticket. The compiler checks that in each program,
-  and test/misuse.sh tries it. Stet lets test code write `copy` all the same, so don't do so there.
+  and test/misuse.sh tries it.
 - That nothing is resent over a link that's reliable and in order, if the reports are in order too,
   however many plans are under way.
 - That a long run is cut with its remainder last.
