@@ -4,9 +4,9 @@
 There are none.
 
 ## Rules that must always hold
-1. A mirror that's called up to date holds exactly what the array holds.
-2. A plan covers every dirty position, with transfers that don't overlap, leave the array or exceed
-   the maximum length.
+1. A mirror that's called up to date holds exactly what the array holds, with any mix of plans.
+2. A plan covers the positions that it takes, with transfers that don't overlap, leave the array or
+   exceed the maximum length. Without a budget, it takes every dirty position.
 3. No other set of transfers covers them for less, and a clean gap is bridged only when that pays.
 4. A write made after a transfer was planned stays dirty when that transfer is acknowledged.
 5. What a failed transfer carried is sent again, even if an older one is acknowledged afterward.
@@ -14,15 +14,27 @@ There are none.
 7. Planning for one mirror, or reporting on its transfers, never changes what another is owed.
 8. An array refuses another array's mirror ids and tickets.
 9. A mirror keeps the costs that it was added with.
-10. Once nothing is under way, one plan that arrives whole brings a mirror up to date.
+10. Once nothing is under way, one plan that leaves nothing and arrives whole brings a mirror up to
+    date.
 11. A program that uses the package can be released.
 12. A mirror belongs to one array alone. No program can take an array back to before a transfer was
     planned, or get a ticket for its mirror from anywhere else.
-13. A price is exactly the cost of the plan that would be made at that moment, and asking for it
-    changes nothing.
+13. A price is exactly the cost of the plan without a budget that would be made at that moment, and
+    asking for it changes nothing.
+14. A plan never costs more than its budget. It takes as many positions from the front of the line as
+    can be covered within that, and skips none.
+15. No dirty position waits for ever, whatever is written or fails meanwhile: the plans that pass it
+    over never send any position twice between them.
+16. Only a mirror's own plans move its resume point: to the first position in line that was left, or
+    to 0 if none was.
+17. A link never stalls in silence. While anything is dirty, a plan takes something or is refused.
+18. Apart from scanning one bit for each position, a plan with a budget takes time in proportion to
+    what the budget could pay for, however much is dirty.
 
 ## Other rules
 - A long run is cut into full transfers, with the remainder last.
+- A plan with a budget has the very transfers that an ordinary plan would have if only the positions
+  that it took were dirty, with the same ties.
 - A value that's changed and then changed back is still dirty.
 - A position that's under way isn't dirty, so no plan has to cover it. Its mirror isn't up to date
   until the transfer is acknowledged.
