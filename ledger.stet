@@ -18,6 +18,8 @@ const no_transfer = 0
 
 pub type Ledger {
   pub readonly dirty: BitSet,
+  // The set would have to be scanned to count it, which is too slow to do for each small plan.
+  pub readonly dirty_count: Size,
   // For each position, the number of the last transfer that was planned while it was dirty. Unless
   // it's dirty again, that transfer and later ones have its present value, and older ones may not.
   pub readonly carriers: List<Size>,
@@ -28,6 +30,7 @@ pub type Ledger {
   claim every position: Int {
     if @dirty.has(position) { 0 <= position < @carriers.size }
   }
+  claim @dirty_count == count_below(@dirty, @carriers.size)
   claim every number, range in @under_way {
     no_transfer < number < @next_number and range.end <= @carriers.size
   }
@@ -47,6 +50,10 @@ pub spec fn Ledger.has_same_transfers(self, other: Ledger) -> Bool {
   identical(@under_way, other.under_way)
     and @carriers == other.carriers
     and @next_number == other.next_number
+}
+
+pub spec fn count_below(positions: BitSet, limit: Int) -> Int {
+  range_list(0, limit).count(position => positions.has(position))
 }
 
 pub spec fn covers_all(ranges: [Range], positions: BitSet) -> Bool {
@@ -94,6 +101,7 @@ pub fn Ledger.new(size: Size) -> Ledger {
 
   Ledger {
     dirty: BitSet.new(),
+    dirty_count: 0,
     carriers: List.filled(size, no_transfer),
     under_way: Map(),
     next_number: no_transfer + 1,
@@ -117,7 +125,7 @@ pub fn Ledger.is_up_to_date(self) -> Bool {
     == ((every number: Size { not @under_way.has(number) })
       and every position in 0..@carriers.size { not @dirty.has(position) })
 
-  @under_way.is_empty() and @dirty.is_empty()
+  @under_way.is_empty() and @dirty_count == 0
 }
 
 pub fn Ledger.numbers_under_way(self) -> List<Size> {
@@ -132,13 +140,14 @@ pub fn Ledger.mark_dirty(edit self, position: Size) {
   claim @has_same_transfers(old self)
   claim every n: Int { @dirty.has(n) == (n == position or (old @dirty).has(n)) }
 
-  @dirty.add(position)
+  if @dirty.add(position) { @dirty_count += 1 }
 }
 
 pub fn Ledger.mark_all_dirty(edit self) {
   claim every position in 0..@carriers.size { @dirty.has(position) }
 
   _ = @dirty.add_range(0, @carriers.size)
+  @dirty_count = @carriers.size
 }
 
 // Returns what `plan` would cost now.
@@ -242,6 +251,7 @@ pub fn Ledger.plan(edit self, costs: Costs) -> Cover {
     @next_number = number_after(@next_number)
   }
 
+  @dirty_count -= positions.size
   cover
 }
 
@@ -283,7 +293,7 @@ pub fn Ledger.report(edit self, number: Size, outcome: Outcome) -> Bool {
     // right. An older one may have arrived already, so it's no help.
     carrier = @carriers[position]
     may_be_wrong = if number < carrier { not @under_way.has(carrier) } else { outcome == :failed }
-    if may_be_wrong { @dirty.add(position) }
+    if may_be_wrong and @dirty.add(position) { @dirty_count += 1 }
   }
 
   true

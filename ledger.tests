@@ -82,4 +82,15 @@ test "a transfer is reported on only once" {
   expect not ledger.report(number, each(Outcome.all)) and ledger.is_up_to_date()
 }
 
+test "a dirty position is counted once, however often it's dirtied" {
+  var ledger = Ledger.new(6)
+  number = ledger.send([0, 2])
+  expect ledger.dirty_count == 0
+  for position in [1, 5, 1] { ledger.mark_dirty(position) }
+  expect ledger.dirty_count == 2
+  expect ledger.report(number, :failed) and ledger.picture() == "DDD..D" and ledger.dirty_count == 4
+  ledger.mark_all_dirty()
+  expect ledger.dirty_count == 6
+}
+
 test "numbers last for as long as the README says" { expect number_after((1 << 56) - 1) == 1 << 56 }
