@@ -90,11 +90,93 @@ fn Opening.closed_at(self, end: Int, costs: Costs) -> Tally {
   }
 }
 
-// Returns the best cover of the positions, which have to be in ascending order.
+// The best cover of some positions, which are added one at a time in ascending order.
 //
 // Deciding gap by gap isn't enough, since the limit on length makes one bridge rule out another,
 // and the best cut may be in the middle of a run. So this finds the best cover of each prefix of
 // the positions, from those of the shorter prefixes. It takes linear time.
+pub type Search {
+  pub readonly costs: Costs,
+  // The openings that are in reach, best first. Growing a range adds the same to each of them, so
+  // one that's no better than a later one can be dropped for good.
+  openings: Deque<Opening>,
+  best: Tally,
+  // last_starts[i] is the index at which the last range starts, in the best cover of the positions
+  // up to and including index i.
+  last_starts: List<Size>,
+  history: ProofOnly<History>,
+}
+  claim @history.explains(@openings.items(), @best, @last_starts, @costs)
+
+pub spec fn Search.positions(self) -> [Size] { @history.positions }
+
+pub fn Search.new(costs: Costs) -> Search {
+  claim result.costs == costs and result.positions().size == 0
+
+  Search {
+    costs,
+    openings: Deque(),
+    best: Tally { cost: 0, items: 0, transfers: 0 },
+    last_starts: [],
+    history: proof_only(History { positions: [], least: [no_totals()], ranks: [], reach: 0 }),
+  }
+}
+
+pub fn Search.add(edit self, position: Size) {
+  proved require position < 1 << 48 and every earlier in @positions() { earlier < position }
+  claim @costs == old @costs and @positions() == (old self).positions() + [position]
+
+  index = @last_starts.size
+  end = position + 1
+  newest = Opening { index, start: position, before: @best }
+  alone = newest.closed_at(end, @costs)
+  spec positions = @history.positions + [position]
+  spec least = @history.least
+  spec rank = @best.totals().rank_at(position, @costs)
+  spec var ranks = @history.ranks
+  spec var reach = @history.reach
+  while @openings.last() is some(rival) and rival.closed_at(end, @costs) >= alone {
+    invariant are_true_to(@openings.items(), positions, least, index)
+    invariant are_best_first(@openings.items(), ranks, reach)
+    invariant every i in after_last(@openings.items(), reach)..index {
+      rank.is_as_good_as(ranks[i])
+    }
+
+    @openings.pop_back()
+  }
+
+  prove if @openings.size > 0 {
+    ranks[@openings.items()[@openings.size - 1].index].is_as_good_as(rank)
+  }
+
+  proof push_keeps_best_first(@openings.items(), ranks, reach, newest, rank)
+  @openings.push_back(newest)
+  spec ranks = ranks + [rank]
+  while end - @openings[0].start > @costs.max_length {
+    invariant @openings.size > 0 and after_last(@openings.items(), reach) == index + 1
+    invariant every i in 0..reach { end - positions[i] > @costs.max_length }
+
+    spec reach = @openings.items()[0].index + 1
+    @openings.pop_front()
+  }
+
+  @best = @openings[0].closed_at(end, @costs)
+  prove every first in reach..=index {
+    ranks[@openings.items()[0].index].is_as_good_as(ranks[first])
+  }
+
+  prove every first in reach..=index {
+    @best.totals().is_as_good_as(least[first].plus_range(end - positions[first], @costs))
+  }
+
+  @last_starts.push(@openings[0].index)
+  @history = proof_only(History { positions, least: least + [@best.totals()], ranks, reach })
+}
+
+// Returns the cost of the best cover of the positions so far.
+pub fn Search.cost(self) -> i128 { @best.cost }
+
+// Returns the best cover of the positions, which have to be in ascending order.
 pub fn cheapest_cover(positions: [Size], costs: Costs) -> Cover {
   proved require is_ascending(positions) and every position in positions { position < 1 << 48 }
   claim every position in positions { covers(result.ranges, position) }
@@ -111,88 +193,30 @@ pub fn cheapest_cover(positions: [Size], costs: Costs) -> Cover {
     }
   }
 
-  // The openings that are in reach, best first. Growing a range adds the same to each of them, so
-  // one that's no better than a later one can be dropped for good.
-  var openings = Deque<Opening>()
-  var best = Tally { cost: 0, items: 0, transfers: 0 }
-  var last_starts = List<Size>()
-
-  // least[n] is the best totals for the first n positions, a better rank is a better opening, and
-  // the positions before the index `reach` are too far back to open a range.
-  spec var least: List<Totals> = [no_totals()]
-  spec var ranks: List<Totals> = []
-  spec var reach = 0
+  var search = Search.new(costs)
   for index, position in positions {
-    invariant least.size == index + 1 and ranks.size == index and last_starts.size == index
-    invariant least[0] == no_totals() and best.totals() == least[index] and 0 <= reach <= index
-    invariant every i in 0..index { ranks[i] == least[i].rank_at(positions[i], costs) }
-    invariant are_true_to(openings.items(), positions, least, index)
-    invariant are_best_first(openings.items(), ranks, reach)
-    invariant after_last(openings.items(), reach) == index
-    invariant best.is_bounded_by(if index == 0 { 0 } else { positions[index - 1] + 1 })
+    invariant search.costs == costs and search.positions() == positions[..index]
 
-    // The heart of the proof: some cover has each of these totals, and none does better.
-    invariant is_achieved(least, positions, last_starts, costs)
-      and is_unbeaten(least, positions, costs)
-
-    end = position + 1
-    newest = Opening { index, start: position, before: best }
-    alone = newest.closed_at(end, costs)
-    spec rank = best.totals().rank_at(position, costs)
-    while openings.last() is some(rival) and rival.closed_at(end, costs) >= alone {
-      invariant are_true_to(openings.items(), positions, least, index)
-      invariant are_best_first(openings.items(), ranks, reach)
-      invariant every i in after_last(openings.items(), reach)..index {
-        rank.is_as_good_as(ranks[i])
-      }
-
-      openings.pop_back()
-    }
-
-    prove if openings.size > 0 {
-      ranks[openings.items()[openings.size - 1].index].is_as_good_as(rank)
-    }
-
-    proof push_keeps_best_first(openings.items(), ranks, reach, newest, rank)
-    openings.push_back(newest)
-    spec ranks = ranks + [rank]
-    while end - openings[0].start > costs.max_length {
-      invariant openings.size > 0 and after_last(openings.items(), reach) == index + 1
-      invariant every i in 0..reach { end - positions[i] > costs.max_length }
-
-      spec reach = openings.items()[0].index + 1
-      openings.pop_front()
-    }
-
-    best = openings[0].closed_at(end, costs)
-    prove every first in reach..=index {
-      ranks[openings.items()[0].index].is_as_good_as(ranks[first])
-    }
-
-    prove every first in reach..=index {
-      best.totals().is_as_good_as(least[first].plus_range(end - positions[first], costs))
-    }
-
-    last_starts.push(openings[0].index)
-    spec least = least + [best.totals()]
+    search.add(position)
   }
 
+  spec least = search.history.least
   prove every other: List<Range> {
     if are_short_enough(other, costs)
         and (every position in positions { covers(other, position) }) {
-      best.totals().is_as_good_as(totals_of(other, costs))
+      search.best.totals().is_as_good_as(totals_of(other, costs))
     }
   } by {
     no_cover_is_better(least, positions, costs, other, positions.size)
   }
 
-  ranges = trace_back(positions, last_starts)
-  proof traced_is_a_cover(positions, last_starts, costs, positions.size)
-  proof traced_totals_are_least(least, positions, last_starts, costs, positions.size)
-  Cover { ranges, cost: best.cost }
+  ranges = trace_back(positions, search.last_starts)
+  proof traced_is_a_cover(positions, search.last_starts, costs, positions.size)
+  proof traced_totals_are_least(least, positions, search.last_starts, costs, positions.size)
+  Cover { ranges, cost: search.cost() }
 }
 
-// last_starts[i] is the index at which the last range starts, in the best cover of positions[..=i].
+// Returns the ranges of the best cover, from the `last_starts` of a search of these positions.
 fn trace_back(positions: [Size], last_starts: [Size]) -> List<Range> {
   proved require can_be_traced(positions, last_starts)
   claim result == traced(positions, last_starts, positions.size)

@@ -48,6 +48,15 @@ test "the largest costs don't overflow" {
   expect cover.ranges.size == 2 and cover.cost == i128(most) * 5
 }
 
+test "a search knows the cost so far, after each position" {
+  var search = Search.new(Costs { per_transfer: 4, per_item: 1, max_length: 16 })
+  expect search.cost() == 0
+  for (position, cost) in [(3, 5), (5, 7), (6, 8), (20, 13)] {
+    search.add(position)
+    expect search.cost() == cost
+  }
+}
+
 // The model. It tries every length of transfer at every position, dirty or not, and returns the
 // least (cost, items, transfers).
 fn least_totals(dirty: [Bool], costs: Costs) -> (Int, Int, Int) {

@@ -22,6 +22,37 @@ spec fn Totals.rank_at(self, start: Int, costs: Costs) -> Totals {
   Totals { cost: @cost - costs.per_item * start, items: @items - start, transfers: @transfers }
 }
 
+// What a search has been given and has worked out. least[n] is the best totals for the first n
+// positions, a better rank is a better opening, and the positions before the index `reach` are too
+// far back to open a range.
+spec data History { positions: List<Size>, least: List<Totals>, ranks: List<Totals>, reach: Int }
+
+spec fn History.explains(
+  self,
+  openings: [Opening],
+  best: Tally,
+  last_starts: [Size],
+  costs: Costs,
+) -> Bool {
+  count = last_starts.size
+  @positions.size == count
+    and @least.size == count + 1
+    and @ranks.size == count
+    and can_be_traced(@positions, last_starts)
+    and @least[0] == no_totals()
+    and best.totals() == @least[count]
+    and best.is_bounded_by(if count == 0 { 0 } else { @positions[count - 1] + 1 })
+    and 0 <= @reach <= count
+    and (every i in 0..@reach { @positions[count - 1] + 1 - @positions[i] > costs.max_length })
+    and (every i in 0..count { @ranks[i] == @least[i].rank_at(@positions[i], costs) })
+    and are_true_to(openings, @positions, @least, count)
+    and are_best_first(openings, @ranks, @reach)
+    and after_last(openings, @reach) == count
+    // The heart of the proof: some cover has each of these totals, and none does better.
+    and is_achieved(@least, @positions, last_starts, costs)
+    and is_unbeaten(@least, @positions, costs)
+}
+
 // Each opening is one of the first `count` positions, and has the least totals of those before it.
 spec fn are_true_to(openings: [Opening], positions: [Size], least: [Totals], count: Int) -> Bool {
   count <= positions.size and count <= least.size and every opening in openings {
