@@ -33,11 +33,12 @@ pub Ticket is Equal
 // The values are copied when the transfer is planned, so later writes don't change them.
 pub data Transfer<T: Owned> { ticket: Ticket, start: Size, values: List<T> }
 
-// The transfers are in ascending order, and don't overlap.
-pub data Plan<T: Owned> { transfers: List<Transfer<T>>, cost: i128 }
+// The transfers are in ascending order, and don't overlap. `left` is how many positions are still
+// dirty because the budget didn't reach them.
+pub data Plan<T: Owned> { transfers: List<Transfer<T>>, cost: i128, left: Size = 0 }
 
 // A call that fails has changed nothing.
-pub type Problem = out_of_range | unknown_mirror | not_under_way
+pub type Problem = out_of_range | unknown_mirror | not_under_way | budget_too_small
 
 Problem is Shown {
   fn text(self) -> Text {
@@ -45,6 +46,7 @@ Problem is Shown {
       :out_of_range => "the position is outside the array"
       :unknown_mirror => "the array has no such mirror"
       :not_under_way => "the transfer isn't under way"
+      :budget_too_small => "the budget is below 0, or can't pay for one position"
     }
   }
 }
@@ -164,7 +166,7 @@ pub fn DirtyArray.write(edit self, start: Int, values: [T]) fails Problem {
   for offset, value in values { @set(start + offset, value) }
 }
 
-// Returns the `cost` that `plan` would return now, without putting anything under way.
+// Returns the `cost` that a plan with no budget would have now, without putting anything under way.
 pub fn DirtyArray.price(self, mirror: MirrorId) -> i128 fails Problem {
   claim never panics
   claim if @mirrors.has(mirror) { succeeds } else { fails :unknown_mirror }
@@ -178,7 +180,10 @@ pub fn DirtyArray.price(self, mirror: MirrorId) -> i128 fails Problem {
 
 // Returns the cheapest transfers that cover the mirror's dirty positions, and puts them under way.
 // Each has to be passed to `acknowledge` or `report_failure`, since no later plan repeats it.
-pub fn DirtyArray.plan(edit self, mirror: MirrorId) -> Plan<T> fails Problem {
+//
+// With a budget, it takes as many positions as that can pay for, and the rest stay dirty. It starts
+// where the mirror's last plan stopped and goes round the array, so that each gets its turn.
+pub fn DirtyArray.plan(edit self, mirror: MirrorId, budget: i128? = none) -> Plan<T> fails Problem {
   spec before = old self
 
   claim never panics except [ledger.number_after]
@@ -238,9 +243,13 @@ pub fn DirtyArray.plan(edit self, mirror: MirrorId) -> Plan<T> fails Problem {
   }
 
   edit found = @mirrors.get(mirror) else fail :unknown_mirror
+  if budget is some(limit) and limit < found.ledger.least_budget(found.costs) {
+    fail :budget_too_small
+  }
+
   spec was = found.ledger
   first_number = found.ledger.next_number
-  cover = found.ledger.plan(found.costs)
+  cover = found.ledger.plan(found.costs, budget)
   var transfers = List<Transfer<T>>()
   for index, range in cover.ranges {
     invariant transfers.size == index and every k, transfer in transfers {
@@ -278,7 +287,7 @@ pub fn DirtyArray.plan(edit self, mirror: MirrorId) -> Plan<T> fails Problem {
     }
   }
 
-  Plan { transfers, cost: cover.cost }
+  Plan { transfers, cost: cover.cost, left: found.ledger.dirty_count }
 }
 
 // Records that a transfer has reached its mirror. If a later plan's transfer overtook it, report on

@@ -18,6 +18,7 @@ fn expect_to_refuse(edit array: DirtyArray<Int>, ticket: Ticket) {
   expect array.report_failure(ticket) fails :unknown_mirror
   expect array.price(ticket.mirror) fails :unknown_mirror
   expect array.plan(ticket.mirror) fails :unknown_mirror
+  expect array.plan(ticket.mirror, budget: 99) fails :unknown_mirror
   expect array.status(ticket.mirror, 0) fails :unknown_mirror
   expect array.is_up_to_date(ticket.mirror) fails :unknown_mirror
   expect array.tickets_under_way(ticket.mirror) fails :unknown_mirror

@@ -1,12 +1,13 @@
 // Keeps track of what one mirror hasn't received. It deals in positions, and never sees a value.
 import bitset { BitSet }
+import ./line { Front }
 import ./planner {
   Costs, Cover, Range, are_in_order, are_short_enough, covers, total_cost, totals_of,
 }
 
 part proofs/ledger
 
-// A dirty position goes into the next plan. One that's under way has its present value in a
+// A dirty position is waiting for a plan. One that's under way has its present value in a
 // transfer that hasn't been reported on. As far as the reports say, the mirror holds the present
 // value of a clean one.
 pub type Status = clean | dirty | under_way
@@ -20,6 +21,8 @@ pub type Ledger {
   pub readonly dirty: BitSet,
   // The set would have to be scanned to count it, which is too slow to do for each small plan.
   pub readonly dirty_count: Size,
+  // Where the line of dirty positions starts, for a plan with a budget.
+  pub readonly resume_point: Size,
   // For each position, the number of the last transfer that was planned while it was dirty. Unless
   // it's dirty again, that transfer and later ones have its present value, and older ones may not.
   pub readonly carriers: List<Size>,
@@ -102,6 +105,7 @@ pub fn Ledger.new(size: Size) -> Ledger {
   Ledger {
     dirty: BitSet.new(),
     dirty_count: 0,
+    resume_point: 0,
     carriers: List.filled(size, no_transfer),
     under_way: Map(),
     next_number: no_transfer + 1,
@@ -150,16 +154,22 @@ pub fn Ledger.mark_all_dirty(edit self) {
   @dirty_count = @carriers.size
 }
 
-// Returns what `plan` would cost now.
+// Returns what `plan` would cost now, without a budget.
 pub fn Ledger.price(self, costs: Costs) -> i128 {
   claim is_least_cost(result, @dirty, costs)
 
   planner.cheapest_cover(@dirty.list(), costs).cost
 }
 
-// Covers the dirty positions, and puts them under way. The ranges' transfers take consecutive
-// numbers, from the `next_number` before the call.
-pub fn Ledger.plan(edit self, costs: Costs) -> Cover {
+// Returns the least budget that a plan can have: enough for one position, if any is dirty.
+pub fn Ledger.least_budget(self, costs: Costs) -> i128 {
+  if @dirty_count == 0 { 0 } else { i128(costs.per_transfer) + costs.per_item }
+}
+
+// Covers the dirty positions, or as many from the front of the line as the budget allows, and puts
+// them under way. The ranges' transfers take consecutive numbers, from the `next_number` before the
+// call.
+pub fn Ledger.plan(edit self, costs: Costs, budget: i128? = none) -> Cover {
   spec before = old self
 
   claim every position: Int { not @dirty.has(position) }
@@ -195,8 +205,13 @@ pub fn Ledger.plan(edit self, costs: Costs) -> Cover {
     }
   }
 
-  positions = @dirty.list()
-  cover = planner.cheapest_cover(positions, costs)
+  front = if budget is some(limit) {
+    line.front_within(@dirty, @resume_point, costs, limit)
+  } else {
+    Front { positions: @dirty.list(), first_left: none }
+  }
+
+  cover = planner.cheapest_cover(front.positions, costs)
   prove every range in cover.ranges { @dirty.has(range.start) and @dirty.has(range.end - 1) }
   prove covers_all(cover.ranges, @dirty)
   proof all_bridges_pay(cover.ranges, @dirty, costs)
@@ -251,7 +266,8 @@ pub fn Ledger.plan(edit self, costs: Costs) -> Cover {
     @next_number = number_after(@next_number)
   }
 
-  @dirty_count -= positions.size
+  @dirty_count -= front.positions.size
+  @resume_point = front.first_left else 0
   cover
 }
 

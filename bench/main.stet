@@ -16,6 +16,19 @@ fn catch_up(edit frame: DirtyArray<u32>, mirror: MirrorId) -> Text {
   "plan {planned - started}, acknowledge {acknowledged - planned}, {plan.transfers.size} transfers"
 }
 
+// Sends the whole frame a budget at a time, and describes what that took.
+fn send_in_parts(edit frame: DirtyArray<u32>, mirror: MirrorId, budget: Int) -> Text {
+  frame.mark_all_dirty(mirror)
+  started = Clock.monotonic()
+  var plans = 0
+  while not frame.is_up_to_date(mirror) {
+    for transfer in frame.plan(mirror, budget).transfers { frame.acknowledge(transfer.ticket) }
+    plans += 1
+  }
+
+  "{plans} plans, {Clock.monotonic() - started}"
+}
+
 fn main() {
   var frame = DirtyArray.new(List.filled(pixel_count, u32(0))), rng = random.new(1)
   mirror = frame.add_mirror(costs)
@@ -27,5 +40,11 @@ fn main() {
     for _ in 0..count { frame.set(rng.below(pixel_count), u32(rng.below(1 << 32))) }
     writing = Clock.monotonic() - started
     Console.print("{count} scattered writes: set {writing}, {catch_up(edit frame, mirror)}")
+  }
+
+  for budget in [40_000_000, 16_544, 296, 44] {
+    Console.print(
+      "every pixel, on a budget of {budget}: {send_in_parts(edit frame, mirror, budget)}"
+    )
   }
 }
