@@ -1,6 +1,6 @@
 // Keeps track of what one mirror hasn't received. It deals in positions, and never sees a value.
 import bitset { BitSet }
-import ./line { Front }
+import ./line
 import ./planner {
   Costs, Cover, Range, are_in_order, are_short_enough, covers, total_cost, totals_of,
 }
@@ -144,7 +144,7 @@ pub fn Ledger.mark_dirty(edit self, position: Size) {
   claim @has_same_transfers(old self)
   claim every n: Int { @dirty.has(n) == (n == position or (old @dirty).has(n)) }
 
-  if @dirty.add(position) { @dirty_count += 1 }
+  @dirty_count += Int(@dirty.add(position))  // A branch here would slow scattered writes.
 }
 
 pub fn Ledger.mark_all_dirty(edit self) {
@@ -208,10 +208,10 @@ pub fn Ledger.plan(edit self, costs: Costs, budget: i128? = none) -> Cover {
   front = if budget is some(limit) {
     line.front_within(@dirty, @resume_point, costs, limit)
   } else {
-    Front { positions: @dirty.list(), first_left: none }
+    line.front_of(@dirty.list(), costs, none)
   }
 
-  cover = planner.cheapest_cover(front.positions, costs)
+  cover = front.cover
   prove every range in cover.ranges { @dirty.has(range.start) and @dirty.has(range.end - 1) }
   prove covers_all(cover.ranges, @dirty)
   proof all_bridges_pay(cover.ranges, @dirty, costs)

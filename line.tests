@@ -26,12 +26,13 @@ fn longest_front(dirty: [Size], resume_point: Size, costs: Costs, budget: Int) -
   line = dirty.filter(at => at >= resume_point) + dirty.filter(at => at < resume_point)
   for count in reverse 1..=line.size {
     positions = line[..count].sorted()
-    if planner.cheapest_cover(positions, costs).cost <= budget {
-      return Front { positions, first_left: line.get(count) }
+    cover = planner.cheapest_cover(positions, costs)
+    if cover.cost <= budget {
+      return Front { positions, cover, first_left: line.get(count) }
     }
   }
 
-  Front { positions: [], first_left: line.first() }
+  Front { positions: [], cover: Cover { ranges: [], cost: 0 }, first_left: line.first() }
 }
 
 fn check_front(dirty: [Size], resume_point: Size, costs: Costs, budget: Int) {

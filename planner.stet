@@ -122,7 +122,7 @@ pub fn Search.new(costs: Costs) -> Search {
   }
 }
 
-pub fn Search.add(edit self, position: Size) {
+pub inline fn Search.add(edit self, position: Size) {
   proved require position < 1 << 48 and every earlier in @positions() { earlier < position }
   claim @costs == old @costs and @positions() == (old self).positions() + [position]
 
@@ -176,6 +176,14 @@ pub fn Search.add(edit self, position: Size) {
 // Returns the cost of the best cover of the positions so far.
 pub fn Search.cost(self) -> i128 { @best.cost }
 
+// Returns the ranges of the best cover of the first positions that were added. The search doesn't
+// keep those, so they have to be passed again.
+pub fn Search.ranges_for(self, positions: [Size]) -> List<Range> {
+  proved require positions.is_prefix_of(@positions())
+
+  trace_back(positions, @last_starts[..positions.size])
+}
+
 // Returns the best cover of the positions, which have to be in ascending order.
 pub fn cheapest_cover(positions: [Size], costs: Costs) -> Cover {
   proved require is_ascending(positions) and every position in positions { position < 1 << 48 }
@@ -210,7 +218,7 @@ pub fn cheapest_cover(positions: [Size], costs: Costs) -> Cover {
     no_cover_is_better(least, positions, costs, other, positions.size)
   }
 
-  ranges = trace_back(positions, search.last_starts)
+  ranges = search.ranges_for(positions)
   proof traced_is_a_cover(positions, search.last_starts, costs, positions.size)
   proof traced_totals_are_least(least, positions, search.last_starts, costs, positions.size)
   Cover { ranges, cost: search.cost() }
