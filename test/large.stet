@@ -15,7 +15,38 @@ fn catches_up(edit frame: DirtyArray<u8>, mirror: MirrorId, edit device: [u8], c
   plan.cost == cost and frame.is_up_to_date(mirror) and device == frame.items
 }
 
+// Sends the whole frame a budget at a time. Each plan has to spend it all, on equal transfers.
+fn send_in_parts(budget: Int, transfers: Int, length: Int) {
+  var frame = DirtyArray.new(List.filled(size, u8(1))), device = List.filled(size, u8(0))
+  mirror = frame.add_mirror(Costs { per_transfer: 40, per_item: 4, max_length: 1024 })
+  started = Clock.monotonic()
+  var left = size
+  while not frame.is_up_to_date(mirror) {
+    plan = frame.plan(mirror, budget)
+    left -= transfers * length
+    if plan.cost != budget or plan.transfers.size != transfers or plan.left != left {
+      panic("each plan is a full one")
+    }
+
+    for transfer in plan.transfers {
+      if transfer.values.size != length { panic("each transfer is a full one") }
+      for offset, value in transfer.values { device[transfer.start + offset] = value }
+      frame.acknowledge(transfer.ticket)
+    }
+
+    if Clock.monotonic() - started > 10s { panic("small plans don't pay for all that's dirty") }
+  }
+
+  if left != 0 or device != frame.items { panic("the device has the whole frame") }
+}
+
 fn main() {
+  // That's 2,025 plans, whose costs add up to 33,501,600.
+  send_in_parts(budget: 16_544, transfers: 4, length: 1024)
+
+  // Half a million plans would take too long if each of them even scanned the frame's bits.
+  send_in_parts(budget: 104, transfers: 1, length: 16)
+
   var frame = DirtyArray.new(List.filled(size, u8(1))), device = List.filled(size, u8(0))
   mirror = frame.add_mirror(Costs { per_transfer: 6, per_item: 1, max_length: 1024 })
   if not catches_up(edit frame, mirror, edit device, size / 1024 * 6 + size) {

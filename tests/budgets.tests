@@ -134,3 +134,29 @@ test "a link that costs nothing takes everything on a budget of 0" {
   mirror = array.add_mirror(Costs { per_transfer: 0, per_item: 0, max_length: 2 })
   expect summary(array.plan(mirror, budget: 0)) == "0:[1, 2] 2:[3] costs 0, leaves 0"
 }
+
+test "a position waits no longer than the README says, even if all else is always dirty" {
+  var (array, mirror) = mirrored()
+  (budget, pays_for) = each((5, 1), (7, 3), (9, 5), (20, 16), (26, 18))
+  var waits = List.filled(32, 0)
+  for _ in 0..100 {
+    array.mark_all_dirty(mirror)
+    _ = array.plan(mirror, budget)
+    for position, edit wait in waits {
+      wait = if array.status(mirror, position) == :dirty { wait + 1 } else { 0 }
+      expect wait <= array.items.size.ceil_div(pays_for)
+    }
+  }
+}
+
+test "a change at the bottom of a display arrives, though the top is too much for the link" {
+  var display = DirtyArray.new(List.filled(1024, 0))
+  mirror = display.add_mirror(wire, is_up_to_date: true)
+  display.set(1000, 1)
+  for tick in 1..=2 {
+    display.write(0, List.filled(256, tick))
+    _ = deliver(edit display, mirror, 300)
+  }
+
+  expect display.status(mirror, 1000) == :clean
+}

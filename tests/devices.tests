@@ -1,6 +1,6 @@
 // Drives the package as a user would, against pretend devices. Their transfers arrive in any order,
 // and one that fails garbles its whole range.
-import dirtyarray { Costs, DirtyArray, MirrorId, Status, Ticket, Transfer }
+import dirtyarray { Costs, DirtyArray, MirrorId, Plan, Status, Ticket, Transfer }
 
 const size = 10
 const garbage = -1
@@ -9,16 +9,27 @@ const garbage = -1
 type Position = Int where 0 <= it < size
 type Value = Int where 0 <= it <= 2
 type Which = Int where 0 <= it <= 1
+type Budget = Int where -1 <= it <= 30
 
 type Step =
   | set(Position, Value)
   | write(Position, List<Value>)
   | plan(Which)
+  | plan_within(Which, Budget)
   | deliver(Which, u8)
   | garble(Which, u8)
   | restart(Which)
 
-type Device { mirror: MirrorId, costs: Costs, cells: List<Int>, inbound: List<Transfer<Int>> = [] }
+type Device {
+  mirror: MirrorId,
+  costs: Costs,
+  cells: List<Int>,
+  inbound: List<Transfer<Int>> = [],
+  resume_point: Int = 0,
+  // For each dirty position, what the plans that passed it over have sent.
+  sent_meanwhile: List<Set<Int>> = List.filled(size, Set<Int>()),
+}
+
 type World { array: DirtyArray<Int>, expected: List<Int>, devices: List<Device> }
 
 fn World.new() -> World {
@@ -72,9 +83,63 @@ fn World.plan(edit self, which: Which) {
     device.inbound.push(transfer)
   }
 
-  expect not owed.has(true) and plan.cost == cost and price == cost
+  expect not owed.has(true) and plan.cost == cost and price == cost and plan.left == 0
+  device.note_what_is_left(plan, [])
   expect @statuses(which)
     == before.map(status => if status == :dirty { :under_way } else { status })
+}
+
+// Returns the ordinary plan of a second array, in which only these positions are dirty.
+fn plan_for(positions: [Int], costs: Costs) -> Plan<Int> {
+  var array = DirtyArray.new(List.filled(size, 0))
+  mirror = array.add_mirror(costs, is_up_to_date: true)
+  for position in positions { array.set(position, 1) }
+  array.plan(mirror)
+}
+
+fn spans(plan: Plan<Int>) -> List<(Int, Int)> {
+  plan.transfers.map(transfer => (Int(transfer.start), transfer.start + transfer.values.size))
+}
+
+fn World.plan_within(edit self, which: Which, budget: Budget) {
+  var wanted = @statuses(which)
+  edit device = @devices[which]
+  line = List
+    .filled_by(size, offset => (device.resume_point + offset) % size)
+    .filter(position => wanted[position] == :dirty)
+  var count = line.size
+  while count > 0 and plan_for(line[..count], device.costs).cost > budget { count -= 1 }
+  if budget < 0 or (count == 0 and not line.is_empty()) {
+    expect @array.plan(device.mirror, budget) fails :budget_too_small
+  } else {
+    plan = @array.plan(device.mirror, budget)
+    ordinary = plan_for(line[..count], device.costs)
+    expect spans(plan) == spans(ordinary) and plan.cost == ordinary.cost
+    expect plan.left == line.size - count
+    for transfer in plan.transfers {
+      expect transfer.values == @expected[transfer.start..transfer.start + transfer.values.size]
+      device.inbound.push(transfer)
+    }
+
+    device.note_what_is_left(plan, line[count..])
+    for position in line[..count] { wanted[position] = :under_way }
+  }
+
+  expect @statuses(which) == wanted
+}
+
+// The plans that pass a position over mustn't send anything twice between them.
+fn Device.note_what_is_left(edit self, plan: Plan<Int>, left: [Int]) {
+  @resume_point = left.first() else 0
+  for position, edit sent in @sent_meanwhile {
+    if left.has(position) {
+      for (start, end) in spans(plan) {
+        for other in start..end { expect sent.add(other) and other != position }
+      }
+    } else {
+      sent.clear()
+    }
+  }
 }
 
 fn World.arrive(edit self, which: Which, pick: u8, is_intact: Bool) {
@@ -110,12 +175,17 @@ fn World.take_step(edit self, step: Step) {
     :write(start, values) =>
       @store(start, values.first_items(size - start).map(value => Int(value)))
     :plan(which) => @plan(which)
+    :plan_within(which, budget) => @plan_within(which, budget)
     :deliver(which, pick) => @arrive(which, pick, true)
     :garble(which, pick) => @arrive(which, pick, false)
     :restart(which) => @restart(which)
   }
 
-  if step is :plan(which) | :deliver(which, _) | :garble(which, _) | :restart(which) {
+  if step is :plan(which)
+      | :plan_within(which, _)
+      | :deliver(which, _)
+      | :garble(which, _)
+      | :restart(which) {
     expect @statuses(1 - which) == before[1 - which]
   }
 
@@ -162,6 +232,20 @@ test "a link that keeps its order needs nothing resent" (rounds: List<(List<Valu
 
   world.deliver_in_order(1)
   expect world.array.is_up_to_date(world.devices[1].mirror)
+}
+
+test "plans with a budget take turns, however much is written and lost" (
+  ticks: List<(List<Value>, Budget, Bool)>,
+  which: Which,
+) {
+  var world = World.new()
+  for (frame, budget, is_lost) in ticks {
+    world.take_step(:write(0, frame))
+    world.take_step(:plan_within(which, budget))
+    world.take_step(if is_lost { :garble(which, 0) } else { :deliver(which, 0) })
+  }
+
+  world.expect_to_catch_up()
 }
 
 test "three overlapping transfers can end in any order and any way" {
