@@ -15,6 +15,7 @@ must only panic explicitly
 must terminate
 
 import ./ledger { Ledger, Outcome }
+import ./line
 import ./planner { Range, Totals }
 
 pub type Cost = planner.Cost
@@ -76,6 +77,14 @@ pub unique type DirtyArray<T: Owned + Copy + Equal> {
       if (old @mirrors).has(id) { @mirrors.has(id) }
     }
   }
+  // Only a plan moves a resume point.
+  claim every pub method except [plan] {
+    every id: MirrorId {
+      if @mirrors.has(id) and (old @mirrors).has(id) {
+        @resume_point(id) == (old self).resume_point(id)
+      }
+    }
+  }
   // No method changes an item behind a mirror's back.
   claim every pub method {
     @items.size == old @items.size and every position, item in @items {
@@ -106,7 +115,7 @@ pub fn DirtyArray.add_mirror(edit self, costs: Costs, is_up_to_date: Bool = fals
     if is_up_to_date { @is_clean(result, position) } else { @is_dirty(result, position) }
   }
 
-  claim @is_idle(result) and @differs_only_in(result, old self)
+  claim @is_idle(result) and @resume_point(result) == 0 and @differs_only_in(result, old self)
   claim last Random.below(Int.max_value()) returned drawn and result.stamp == drawn
 
   var fresh = Ledger.new(@items.size)
@@ -187,10 +196,34 @@ pub fn DirtyArray.plan(edit self, mirror: MirrorId, budget: i128? = none) -> Pla
   spec before = old self
 
   claim never panics except [ledger.number_after]
-  claim if before.mirrors.has(mirror) { succeeds } else { fails :unknown_mirror }
+  claim if not before.mirrors.has(mirror) {
+    fails :unknown_mirror
+  } else if budget is some(limit) and before.is_too_small(mirror, limit) {
+    fails :budget_too_small
+  } else {
+    succeeds
+  }
+
   claim @differs_only_in(mirror, before)
   claim if succeeds {
-    before.is_served_by(mirror, result) and before.is_cheapest(mirror, result)
+    before.is_served_by(mirror, result, self) and before.is_cheapest(mirror, result, self)
+  }
+
+  // It takes the front of the line: all of it, or as much as the budget can pay for.
+  claim if succeeds { before.gives_front_to(mirror, result, self) }
+  claim if succeeds and budget is some(limit) { before.fills_budget(mirror, result, limit, self) }
+  claim if budget is none {
+    every position in 0..@items.size { not @is_dirty(mirror, position) }
+  }
+
+  claim if succeeds {
+    result.left == @count_dirty(mirror)
+      and (result.left == 0) == every position in 0..@items.size { not @is_dirty(mirror, position) }
+  }
+
+  // A link never stalls in silence.
+  claim if succeeds and (any position in 0..@items.size { before.is_dirty(mirror, position) }) {
+    result.transfers.size > 0
   }
 
   // Nothing is sent in vain.
@@ -198,10 +231,10 @@ pub fn DirtyArray.plan(edit self, mirror: MirrorId, budget: i128? = none) -> Pla
     every transfer in result.transfers { before.is_worth_sending(mirror, transfer) }
   }
 
-  // The dirty positions, and only those, are put under way.
+  // The positions that are taken, and only those, are put under way.
   claim @mirrors.has(mirror) == before.mirrors.has(mirror)
   claim every position in 0..@items.size {
-    not @is_dirty(mirror, position)
+    (before.is_dirty(mirror, position) or not @is_dirty(mirror, position))
       and @is_clean(mirror, position) == before.is_clean(mirror, position)
   }
 
@@ -214,7 +247,7 @@ pub fn DirtyArray.plan(edit self, mirror: MirrorId, budget: i128? = none) -> Pla
   // Each of them waits for the transfer that has it.
   claim if succeeds {
     every position in 0..@items.size {
-      if before.is_dirty(mirror, position) {
+      if before.is_taken(mirror, position, self) {
         any transfer in result.transfers { @is_waiting_for(transfer.ticket, position) }
       }
     }
@@ -236,6 +269,23 @@ pub fn DirtyArray.plan(edit self, mirror: MirrorId, budget: i128? = none) -> Pla
           == (before.is_under_way(ticket)
             or any transfer in result.transfers { transfer.ticket == ticket })
       }
+  }
+
+  // Older transfers keep their ranges, and what isn't taken goes on waiting for the same one.
+  claim every ticket: Ticket {
+    if before.has_issued(ticket) {
+      @has_issued(ticket) and @range_of(ticket) == before.range_of(ticket)
+    }
+  }
+
+  claim every position in 0..@items.size {
+    if before.is_taken(mirror, position, self) {
+      @carrier_of(mirror, position) is some(carrier)
+        and @is_under_way(carrier)
+        and not before.has_issued(carrier)
+    } else {
+      @carrier_of(mirror, position) == before.carrier_of(mirror, position)
+    }
   }
 
   claim every earlier: Transfer<T> {
@@ -274,10 +324,14 @@ pub fn DirtyArray.plan(edit self, mirror: MirrorId, budget: i128? = none) -> Pla
   }
 
   prove every position, carrier in now.carriers {
-    if was.dirty.has(position) {
+    if was.dirty.has(position) and not now.dirty.has(position) {
       0 <= carrier - first_number < transfers.size
         and @is_waiting_for(transfers[carrier - first_number].ticket, position)
     }
+  }
+
+  prove every k, range in cover.ranges {
+    every position in range.start..range.end { now.carriers[position] <= first_number + k }
   }
 
   prove every ticket: Ticket {
@@ -423,6 +477,15 @@ pub spec fn DirtyArray.is_clean(self, mirror: MirrorId, position: Int) -> Bool {
   @mirrors.get(mirror) is some(found) and found.ledger.is_clean(position)
 }
 
+pub spec fn DirtyArray.resume_point(self, mirror: MirrorId) -> Int {
+  @mirrors.get(mirror)?.ledger.resume_point else 0
+}
+
+spec fn DirtyArray.count_dirty(self, mirror: MirrorId) -> Int {
+  found = @mirrors.get(mirror) else return 0
+  ledger.count_below(found.ledger.dirty, @items.size)
+}
+
 pub spec fn DirtyArray.is_under_way(self, ticket: Ticket) -> Bool { @range_of(ticket) is not none }
 
 // None of the mirror's transfers is under way.
@@ -501,8 +564,68 @@ spec fn DirtyArray.would_change(self, position: Int, start: Int, values: [T]) ->
     and @items[position] != values[position - start]
 }
 
-// The transfers carry the present values of all the dirty positions, in order and within the limit.
-spec fn DirtyArray.is_served_by(self, mirror: MirrorId, plan: Plan<T>) -> Bool {
+// The budget is below 0, or something is dirty and it can't pay for a transfer of one item.
+spec fn DirtyArray.is_too_small(self, mirror: MirrorId, budget: Int) -> Bool {
+  costs = @costs_of(mirror) else return false
+  budget < 0
+    or (budget < costs.per_transfer + costs.per_item
+      and any position in 0..@items.size { @is_dirty(mirror, position) })
+}
+
+spec fn DirtyArray.is_taken(self, mirror: MirrorId, position: Int, after: DirtyArray<T>) -> Bool {
+  @is_dirty(mirror, position) and not after.is_dirty(mirror, position)
+}
+
+// The plan resumes at the first position in line that it left, or at 0 if it left none. It takes
+// the dirty positions that are ahead of that one, and sends nothing that isn't.
+spec fn DirtyArray.gives_front_to(
+  self,
+  mirror: MirrorId,
+  plan: Plan<T>,
+  after: DirtyArray<T>,
+) -> Bool {
+  start = @resume_point(mirror)
+  first_left = after.resume_point(mirror)
+  if plan.left == 0 { return first_left == 0 }
+  after.is_dirty(mirror, first_left)
+    and (every position in 0..@items.size {
+      after.is_dirty(mirror, position)
+        == (@is_dirty(mirror, position) and not line.is_ahead(position, first_left, start))
+    })
+    and every transfer in plan.transfers {
+      every position in transfer.start..transfer.start + transfer.values.size {
+        line.is_ahead(position, first_left, start)
+      }
+    }
+}
+
+// The plan is within the budget, and no ranges that had the next position in line too would be.
+spec fn DirtyArray.fills_budget(
+  self,
+  mirror: MirrorId,
+  plan: Plan<T>,
+  budget: Int,
+  after: DirtyArray<T>,
+) -> Bool {
+  was = @mirrors.get(mirror) else return false
+  now = after.mirrors.get(mirror) else return false
+  plan.cost <= budget and every other: List<Range> {
+    if plan.left > 0
+        and planner.are_short_enough(other, was.costs)
+        and ledger.covers_taken(other, was.ledger.dirty, now.ledger.dirty)
+        and planner.covers(other, after.resume_point(mirror)) {
+      planner.total_cost(other, was.costs) > budget
+    }
+  }
+}
+
+// The transfers carry the present values of all the positions taken, in order and within the limit.
+spec fn DirtyArray.is_served_by(
+  self,
+  mirror: MirrorId,
+  plan: Plan<T>,
+  after: DirtyArray<T>,
+) -> Bool {
   found = @mirrors.get(mirror) else return false
   (every transfer in plan.transfers {
     1 <= transfer.values.size <= found.costs.max_length
@@ -515,16 +638,22 @@ spec fn DirtyArray.is_served_by(self, mirror: MirrorId, plan: Plan<T>) -> Bool {
       }
     })
     and every position in 0..@items.size {
-      if @is_dirty(mirror, position) {
+      if @is_taken(mirror, position, after) {
         any transfer in plan.transfers { 0 <= position - transfer.start < transfer.values.size }
       }
     }
 }
 
-// The plan costs what it says, and no ranges within the limit cover the dirty positions for less.
+// The plan costs what it says, and no ranges within the limit cover the positions taken for less.
 // Any that cost the same send more items, or else as many in no fewer transfers.
-spec fn DirtyArray.is_cheapest(self, mirror: MirrorId, plan: Plan<T>) -> Bool {
+spec fn DirtyArray.is_cheapest(
+  self,
+  mirror: MirrorId,
+  plan: Plan<T>,
+  after: DirtyArray<T>,
+) -> Bool {
   found = @mirrors.get(mirror) else return false
+  now = after.mirrors.get(mirror) else return false
   totals = Totals {
     cost: plan.cost,
     items: plan.transfers.sum(transfer => transfer.values.size),
@@ -534,7 +663,7 @@ spec fn DirtyArray.is_cheapest(self, mirror: MirrorId, plan: Plan<T>) -> Bool {
   plan.cost == plan.transfers.sum(transfer => planner.price(transfer.values.size, found.costs))
     and every other: List<Range> {
       if planner.are_short_enough(other, found.costs)
-          and ledger.covers_all(other, found.ledger.dirty) {
+          and ledger.covers_taken(other, found.ledger.dirty, now.ledger.dirty) {
         plan.cost <= planner.total_cost(other, found.costs)
           and totals.is_as_good_as(planner.totals_of(other, found.costs))
       }

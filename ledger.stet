@@ -1,6 +1,6 @@
 // Keeps track of what one mirror hasn't received. It deals in positions, and never sees a value.
 import bitset { BitSet }
-import ./line
+import ./line { Front, is_ahead }
 import ./planner {
   Costs, Cover, Range, are_in_order, are_short_enough, covers, total_cost, totals_of,
 }
@@ -65,6 +65,24 @@ pub spec fn covers_all(ranges: [Range], positions: BitSet) -> Bool {
   }
 }
 
+// The ranges cover what a plan took, which is what was dirty before it and isn't afterward.
+pub spec fn covers_taken(ranges: [Range], before: BitSet, after: BitSet) -> Bool {
+  every position: Int {
+    if before.has(position) and not after.has(position) { covers(ranges, position) }
+  }
+}
+
+// Just the front of the line was taken. It resumes at the first that was left, or at 0 if none was.
+pub spec fn Ledger.has_lost_front_of(self, before: Ledger) -> Bool {
+  (if @dirty_count > 0 { @dirty.has(@resume_point) } else { @resume_point == 0 })
+    and every position: Int {
+      @dirty.has(position)
+        == (before.dirty.has(position)
+          and @dirty_count > 0
+          and not is_ahead(position, @resume_point, before.resume_point))
+    }
+}
+
 // Some ranges within the limit cover the dirty positions at this cost, and none do so for less.
 pub spec fn is_least_cost(cost: Int, dirty: BitSet, costs: Costs) -> Bool {
   (any ranges: List<Range> {
@@ -99,7 +117,7 @@ pub fn number_after(number: Size) -> Size {
 
 // Returns the ledger of a mirror that's up to date.
 pub fn Ledger.new(size: Size) -> Ledger {
-  claim result.carriers.size == size and result.under_way.is_empty()
+  claim result.carriers.size == size and result.under_way.is_empty() and result.resume_point == 0
   claim every position in 0..size { result.is_clean(position) }
 
   Ledger {
@@ -141,10 +159,24 @@ pub fn Ledger.numbers_under_way(self) -> List<Size> {
 
 pub fn Ledger.mark_dirty(edit self, position: Size) {
   require position < @carriers.size
-  claim @has_same_transfers(old self)
+  claim @has_same_transfers(old self) and @resume_point == old @resume_point
   claim every n: Int { @dirty.has(n) == (n == position or (old @dirty).has(n)) }
 
-  @dirty_count += Int(@dirty.add(position))  // A branch here would slow scattered writes.
+  add_and_count(edit @dirty, edit @dirty_count, position, @carriers.size)
+}
+
+// The count is of the positions below `limit`.
+inline fn add_and_count(edit positions: BitSet, edit count: Size, position: Size, limit: Size) {
+  proved require position < limit and count == count_below(positions, limit)
+  claim count == count_below(positions, limit)
+  claim every n: Int {
+    positions.has(n) == (n == position or (old positions).has(n))
+  }
+
+  spec before = positions
+  is_new = positions.add(position)
+  proof count_changes_by_one(before, positions, position, limit)
+  count += Int(is_new)
 }
 
 pub fn Ledger.mark_all_dirty(edit self) {
@@ -163,6 +195,13 @@ pub fn Ledger.price(self, costs: Costs) -> i128 {
 
 // Returns the least budget that a plan can have: enough for one position, if any is dirty.
 pub fn Ledger.least_budget(self, costs: Costs) -> i128 {
+  claim result
+    == if (any position in 0..@carriers.size { @dirty.has(position) }) {
+      planner.price(1, costs)
+    } else {
+      0
+    }
+
   if @dirty_count == 0 { 0 } else { i128(costs.per_transfer) + costs.per_item }
 }
 
@@ -172,9 +211,12 @@ pub fn Ledger.least_budget(self, costs: Costs) -> i128 {
 pub fn Ledger.plan(edit self, costs: Costs, budget: i128? = none) -> Cover {
   spec before = old self
 
-  claim every position: Int { not @dirty.has(position) }
+  proved require if budget is some(limit) { limit >= @least_budget(costs) }
+  claim @has_lost_front_of(before) and (budget is not none or @dirty_count == 0)
+  claim if before.dirty_count > 0 { result.ranges.size > 0 }
+  claim (@dirty_count == 0) == every position in 0..@carriers.size { not @dirty.has(position) }
   claim every position: Int { @is_clean(position) == before.is_clean(position) }
-  claim covers_all(result.ranges, before.dirty)
+  claim covers_taken(result.ranges, before.dirty, @dirty)
   claim are_short_enough(result.ranges, costs) and are_in_order(result.ranges)
   claim every range in result.ranges {
     before.dirty.has(range.start)
@@ -182,53 +224,102 @@ pub fn Ledger.plan(edit self, costs: Costs, budget: i128? = none) -> Cover {
       and range.end <= @carriers.size
   }
 
+  claim every range in result.ranges {
+    every position in range.start..range.end {
+      @dirty_count == 0 or is_ahead(position, @resume_point, before.resume_point)
+    }
+  }
+
   claim every range in result.ranges { bridges_pay(range.start, range.end, before.dirty, costs) }
   claim result.cost == total_cost(result.ranges, costs)
   claim every other: List<Range> {
-    if are_short_enough(other, costs) and covers_all(other, before.dirty) {
+    if are_short_enough(other, costs) and covers_taken(other, before.dirty, @dirty) {
       result.cost <= total_cost(other, costs)
         and totals_of(result.ranges, costs).is_as_good_as(totals_of(other, costs))
     }
   }
 
-  claim @next_number == before.next_number + result.ranges.size
-  claim every index, range in result.ranges { @under_way.get(before.next_number + index) == range }
-  claim every number in 0..before.next_number {
-    @under_way.get(number) == before.under_way.get(number)
-  }
-
-  claim @carriers.size == before.carriers.size and every position, carrier in @carriers {
-    if before.dirty.has(position) {
-      carrier >= before.next_number and @under_way.has(carrier)
-    } else {
-      carrier == before.carriers[position]
+  claim if budget is some(limit) {
+    result.cost <= limit and every other: List<Range> {
+      if @dirty_count > 0
+          and are_short_enough(other, costs)
+          and covers_taken(other, before.dirty, @dirty)
+          and covers(other, @resume_point) {
+        total_cost(other, costs) > limit
+      }
     }
   }
+
+  claim @has_issued(result.ranges, before)
 
   front = if budget is some(limit) {
     line.front_within(@dirty, @resume_point, costs, limit)
   } else {
-    line.front_of(@dirty.list(), costs, none)
+    line.whole(@dirty, costs)
   }
 
-  cover = front.cover
-  prove every range in cover.ranges { @dirty.has(range.start) and @dirty.has(range.end - 1) }
-  prove covers_all(cover.ranges, @dirty)
-  proof all_bridges_pay(cover.ranges, @dirty, costs)
-  for index, range in cover.ranges {
-    invariant @next_number == before.next_number + index and @carriers.size == before.carriers.size
-    invariant every position: Int {
-      if @dirty.has(position) {
-        before.dirty.has(position)
-          and every k in 0..index { not cover.ranges[k].start <= position < cover.ranges[k].end }
+  prove front.is_front_of(@dirty, @resume_point) and front.has_best_cover(costs)
+  proof front_is_sent_alone(front, @dirty, @resume_point, costs, budget else 0)
+  proof all_bridges_pay(front.cover.ranges, front.positions, @dirty, costs)
+  @put_under_way(front.cover.ranges)
+  @resume_point = front.first_left else 0
+  prove every position: Int {
+    @dirty.has(position) == (before.dirty.has(position) and not front.takes(position))
+  }
+
+  proof count_is_zero_if_empty(@dirty, @carriers.size)
+  prove if front.first_left is some(left) { @dirty.has(left) }
+  prove (@dirty_count > 0) == (front.first_left is not none)
+  prove every other: List<Range> {
+    if are_short_enough(other, costs) and covers_taken(other, before.dirty, @dirty) {
+      planner.is_cover_of(other, front.positions, costs)
+    }
+  }
+
+  front.cover
+}
+
+// The ranges are under way with the next numbers, and carry the positions that are no longer dirty.
+pub spec fn Ledger.has_issued(self, ranges: [Range], before: Ledger) -> Bool {
+  @next_number == before.next_number + ranges.size
+    and (every index, range in ranges { @under_way.get(before.next_number + index) == range })
+    and (every number in 0..before.next_number {
+      @under_way.get(number) == before.under_way.get(number)
+    })
+    and @carriers.size == before.carriers.size
+    and every position, carrier in @carriers {
+      if before.dirty.has(position) and not @dirty.has(position) {
+        carrier >= before.next_number and @under_way.has(carrier)
+      } else {
+        carrier == before.carriers[position]
       }
+    }
+}
+
+fn Ledger.put_under_way(edit self, ranges: [Range]) {
+  spec before = old self
+
+  proved require are_in_order(ranges) and every range in ranges { range.end <= @carriers.size }
+  claim @has_issued(ranges, before)
+  claim every position: Int { @is_clean(position) == before.is_clean(position) }
+  claim every position: Int {
+    @dirty.has(position) == (before.dirty.has(position) and not covers(ranges, position))
+  }
+
+  for index, range in ranges {
+    invariant @next_number == before.next_number + index and @carriers.size == before.carriers.size
+    invariant @dirty_count == count_below(@dirty, @carriers.size)
+    invariant every position: Int {
+      @dirty.has(position)
+        == (before.dirty.has(position)
+          and every k in 0..index { not ranges[k].start <= position < ranges[k].end })
     }
 
     invariant every number, sent in @under_way {
       no_transfer < number < @next_number and sent.end <= @carriers.size
     }
 
-    invariant every k in 0..index { @under_way.get(before.next_number + k) == cover.ranges[k] }
+    invariant every k in 0..index { @under_way.get(before.next_number + k) == ranges[k] }
     invariant every number in 0..before.next_number {
       @under_way.get(number) == before.under_way.get(number)
     }
@@ -246,6 +337,7 @@ pub fn Ledger.plan(edit self, costs: Costs, budget: i128? = none) -> Cover {
     spec was_dirty = @dirty
     spec carried = @carriers
     for position in range.start..range.end {
+      invariant @dirty_count == count_below(@dirty, carried.size)
       invariant every n: Int {
         @dirty.has(n) == (was_dirty.has(n) and not range.start <= n < position)
       }
@@ -259,16 +351,18 @@ pub fn Ledger.plan(edit self, costs: Costs, budget: i128? = none) -> Cover {
           }
       }
 
-      if @dirty.remove(position) { @carriers[position] = @next_number }
+      spec counted = @dirty
+      is_taken = @dirty.remove(position)
+      proof count_changes_by_one(counted, @dirty, position, @carriers.size)
+      if is_taken {
+        @carriers[position] = @next_number
+        @dirty_count -= 1
+      }
     }
 
     @under_way[@next_number] = range
     @next_number = number_after(@next_number)
   }
-
-  @dirty_count -= front.positions.size
-  @resume_point = front.first_left else 0
-  cover
 }
 
 // Records how a transfer ended. Returns false, and changes nothing, if it isn't under way.
@@ -278,6 +372,7 @@ pub fn Ledger.report(edit self, number: Size, outcome: Outcome) -> Bool {
   claim result == before.under_way.has(number)
   claim if not result { identical(self, before) }
   claim @carriers == before.carriers and @next_number == before.next_number
+  claim @resume_point == before.resume_point
   claim not @under_way.has(number)
   claim every other: Size {
     other == number or @under_way.get(other) == before.under_way.get(other)
@@ -294,6 +389,7 @@ pub fn Ledger.report(edit self, number: Size, outcome: Outcome) -> Bool {
 
   range = @under_way.swap_remove(number) else return false
   for position in range.start..range.end {
+    invariant @dirty_count == count_below(@dirty, @carriers.size)
     invariant every n: Int {
       @dirty.has(n)
         == (before.dirty.has(n)
@@ -309,7 +405,9 @@ pub fn Ledger.report(edit self, number: Size, outcome: Outcome) -> Bool {
     // right. An older one may have arrived already, so it's no help.
     carrier = @carriers[position]
     may_be_wrong = if number < carrier { not @under_way.has(carrier) } else { outcome == :failed }
-    if may_be_wrong and @dirty.add(position) { @dirty_count += 1 }
+    if may_be_wrong {
+      add_and_count(edit @dirty, edit @dirty_count, position, @carriers.size)
+    }
   }
 
   true

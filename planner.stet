@@ -65,6 +65,25 @@ pub spec fn Totals.is_as_good_as(self, other: Totals) -> Bool {
   @transfers <= other.transfers
 }
 
+// The ranges cover the positions, and none is too long.
+pub spec fn is_cover_of(ranges: [Range], positions: [Size], costs: Costs) -> Bool {
+  are_short_enough(ranges, costs) and every position in positions { covers(ranges, position) }
+}
+
+// No other ranges do the job for less, even ones that overlap, and none wins a tie.
+pub spec fn is_best_cover_of(ranges: [Range], positions: [Size], costs: Costs) -> Bool {
+  is_cover_of(ranges, positions, costs)
+    and are_in_order(ranges)
+    and ranges.size <= positions.size
+    and (every range in ranges { is_tight(range, positions) })
+    and every other: List<Range> {
+      if is_cover_of(other, positions, costs) {
+        total_cost(ranges, costs) <= total_cost(other, costs)
+          and totals_of(ranges, costs).is_as_good_as(totals_of(other, costs))
+      }
+    }
+}
+
 // What a cover adds up to. The fields are in the order in which covers are compared, so a gap that
 // saves nothing isn't bridged, and a run isn't split for no reason.
 type Tally { cost: i128, items: Int, transfers: Int }
@@ -110,8 +129,11 @@ pub type Search {
 
 pub spec fn Search.positions(self) -> [Size] { @history.positions }
 
+// The cost of the best cover of the first `count` positions.
+pub spec fn Search.cost_of_first(self, count: Int) -> Int { @history.least.get(count)?.cost else 0 }
+
 pub fn Search.new(costs: Costs) -> Search {
-  claim result.costs == costs and result.positions().size == 0
+  claim result.costs == costs and result.positions().size == 0 and result.cost_of_first(0) == 0
 
   Search {
     costs,
@@ -125,6 +147,9 @@ pub fn Search.new(costs: Costs) -> Search {
 pub inline fn Search.add(edit self, position: Size) {
   proved require position < 1 << 48 and every earlier in @positions() { earlier < position }
   claim @costs == old @costs and @positions() == (old self).positions() + [position]
+  claim every count in 0..@positions().size {
+    @cost_of_first(count) == (old self).cost_of_first(count)
+  }
 
   index = @last_starts.size
   end = position + 1
@@ -174,32 +199,46 @@ pub inline fn Search.add(edit self, position: Size) {
 }
 
 // Returns the cost of the best cover of the positions so far.
-pub fn Search.cost(self) -> i128 { @best.cost }
+pub fn Search.cost(self) -> i128 {
+  claim result >= 0 and result == @cost_of_first(@positions().size)
+  claim every other: List<Range> {
+    if is_cover_of(other, @positions(), @costs) { result <= total_cost(other, @costs) }
+  } by {
+    no_cover_is_better(@history.least, @positions(), @costs, other, @positions().size)
+  }
+
+  @best.cost
+}
 
 // Returns the ranges of the best cover of the first positions that were added. The search doesn't
 // keep those, so they have to be passed again.
 pub fn Search.ranges_for(self, positions: [Size]) -> List<Range> {
   proved require positions.is_prefix_of(@positions())
+  claim is_best_cover_of(result, positions, @costs)
+  claim total_cost(result, @costs) == @cost_of_first(positions.size)
 
-  trace_back(positions, @last_starts[..positions.size])
+  last_starts = @last_starts[..positions.size]
+  spec least = @history.least[..positions.size + 1]
+  prove is_achieved(least, positions, last_starts, @costs) and is_unbeaten(least, positions, @costs)
+  prove every other: List<Range> {
+    if is_cover_of(other, positions, @costs) {
+      least[positions.size].is_as_good_as(totals_of(other, @costs))
+    }
+  } by {
+    no_cover_is_better(least, positions, @costs, other, positions.size)
+  }
+
+  ranges = trace_back(positions, last_starts)
+  proof traced_is_a_cover(positions, last_starts, @costs, positions.size)
+  proof traced_totals_are_least(least, positions, last_starts, @costs, positions.size)
+  ranges
 }
 
 // Returns the best cover of the positions, which have to be in ascending order.
 pub fn cheapest_cover(positions: [Size], costs: Costs) -> Cover {
   proved require is_ascending(positions) and every position in positions { position < 1 << 48 }
-  claim every position in positions { covers(result.ranges, position) }
-  claim are_short_enough(result.ranges, costs) and are_in_order(result.ranges)
-  claim every range in result.ranges { is_tight(range, positions) }
+  claim is_best_cover_of(result.ranges, positions, costs)
   claim result.cost == total_cost(result.ranges, costs)
-
-  // No other ranges do the job for less, even ones that overlap, and none wins a tie.
-  claim every other: List<Range> {
-    if are_short_enough(other, costs)
-        and (every position in positions { covers(other, position) }) {
-      result.cost <= total_cost(other, costs)
-        and totals_of(result.ranges, costs).is_as_good_as(totals_of(other, costs))
-    }
-  }
 
   var search = Search.new(costs)
   for index, position in positions {
@@ -208,20 +247,7 @@ pub fn cheapest_cover(positions: [Size], costs: Costs) -> Cover {
     search.add(position)
   }
 
-  spec least = search.history.least
-  prove every other: List<Range> {
-    if are_short_enough(other, costs)
-        and (every position in positions { covers(other, position) }) {
-      search.best.totals().is_as_good_as(totals_of(other, costs))
-    }
-  } by {
-    no_cover_is_better(least, positions, costs, other, positions.size)
-  }
-
-  ranges = search.ranges_for(positions)
-  proof traced_is_a_cover(positions, search.last_starts, costs, positions.size)
-  proof traced_totals_are_least(least, positions, search.last_starts, costs, positions.size)
-  Cover { ranges, cost: search.cost() }
+  Cover { ranges: search.ranges_for(positions), cost: search.cost() }
 }
 
 // Returns the ranges of the best cover, from the `last_starts` of a search of these positions.

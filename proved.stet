@@ -7,7 +7,7 @@ import ./dirtyarray { Costs, DirtyArray, MirrorId, Ticket, Transfer }
 pub type Step =
   | set(position: Int, value: Int)
   | write(start: Int, values: List<Int>)
-  | plan
+  | plan(budget: i128?)
   | deliver(which: Int)
   | garble(which: Int, garbage: Int)
   | report(which: Int)
@@ -17,7 +17,7 @@ pub type Step =
 // The same calls, for the array's other mirrors.
 pub type OtherStep =
   | add(costs: Costs, is_up_to_date: Bool)
-  | plan(MirrorId)
+  | plan(MirrorId, budget: i128?)
   | acknowledge(Ticket)
   | report_failure(Ticket)
   | restart(MirrorId)
@@ -116,7 +116,7 @@ fn take_step(edit array: DirtyArray<Int>, edit device: Device, step: Step) {
   match step {
     :set(position, value) => set(edit array, device, position, value)
     :write(start, values) => write(edit array, device, start, values)
-    :plan => plan(edit array, edit device)
+    :plan(budget) => plan(edit array, edit device, budget)
     :deliver(which) => arrive(array, edit device, which, none)
     :garble(which, garbage) => arrive(array, edit device, which, garbage)
     :report(which) => report(edit array, device, which)
@@ -139,11 +139,18 @@ fn write(edit array: DirtyArray<Int>, device: Device, start: Int, values: [Int])
   array.write(start, values)
 }
 
-fn plan(edit array: DirtyArray<Int>, edit device: Device) {
+fn plan(edit array: DirtyArray<Int>, edit device: Device, budget: i128?) {
   proved require is_tracked(array, device)
   claim is_tracked(array, device) and device.is_same_as(old device)
 
-  transfers = array.plan(device.mirror).transfers
+  transfers = array.plan(device.mirror, budget).transfers
+  prove every ticket, _ in device.arrived {
+    array.has_issued(ticket)
+      and array.is_in_range(ticket, device.position)
+        == (old array).is_in_range(ticket, device.position)
+  }
+
+  prove if will_be_mended(old array, device) { will_be_mended(array, device) }
   device.planned.extend(transfers)
 }
 
@@ -194,7 +201,7 @@ fn change_other(edit array: DirtyArray<Int>, device: Device, change: OtherStep) 
 
   match change {
     :add(costs, is_up_to_date) => _ = array.add_mirror(costs, is_up_to_date)
-    :plan(other) => if other != device.mirror { _ = array.plan(other) }
+    :plan(other, budget) => if other != device.mirror { _ = array.plan(other, budget) }
     :acknowledge(ticket) => if ticket.mirror != device.mirror { array.acknowledge(ticket) }
     :report_failure(ticket) => if ticket.mirror != device.mirror { array.report_failure(ticket) }
     :restart(other) => if other != device.mirror { array.mark_all_dirty(other) }

@@ -1,21 +1,63 @@
-// Why the best cover bridges no gap in vain. None of this is compiled.
+// Why the count is right, and why a plan sends only its front and bridges no gap in vain. None of
+// this is compiled.
 part of ledger
 
-spec fn is_best_cover(ranges: [Range], dirty: BitSet, costs: Costs) -> Bool {
-  are_in_order(ranges)
-    and (every range in ranges { range.end <= 1 << 48 })
-    and are_short_enough(ranges, costs)
-    and covers_all(ranges, dirty)
-    and every other: List<Range> {
-      if are_short_enough(other, costs) and covers_all(other, dirty) {
-        totals_of(ranges, costs).is_as_good_as(totals_of(other, costs))
-      }
-    }
+proof fn count_changes_by_one(before: BitSet, after: BitSet, position: Int, limit: Int) {
+  require 0 <= position < limit
+  require every n in 0..limit { n == position or before.has(n) == after.has(n) }
+  claim count_below(after, limit) - Int(after.has(position))
+    == count_below(before, limit) - Int(before.has(position))
+  claim 0 <= count_below(after, limit) <= limit
+
+  count_differs_at(range_list(0, limit), position, n => before.has(n), n => after.has(n))
 }
 
-proof fn all_bridges_pay(ranges: [Range], dirty: BitSet, costs: Costs) {
+proof fn count_is_zero_if_empty(positions: BitSet, limit: Size) {
+  claim (count_below(positions, limit) == 0) == every n in 0..limit { not positions.has(n) }
+}
+
+// A range that had the first position that's left would have taken it at no cost. Each starts and
+// ends ahead of that one, so all of it is ahead. And any one position can be paid for.
+proof fn front_is_sent_alone(
+  front: Front,
+  dirty: BitSet,
+  resume_point: Int,
+  costs: Costs,
+  budget: Int,
+) {
+  spec ranges = front.cover.ranges
+
+  require front.is_front_of(dirty, resume_point), front.has_best_cover(costs)
+  require ranges.size <= Size.max_items(), line.fits_in_a_list(dirty)
+  require if front.first_left is not none {
+    front.is_longest_within(budget, costs) and budget >= planner.price(1, costs)
+  }
+
+  claim every range in ranges { dirty.has(range.start) and dirty.has(range.end - 1) }
+  claim if front.first_left is some(left) {
+    ranges.size > 0 and every range in ranges {
+      every position in range.start..range.end { is_ahead(position, left, resume_point) }
+    }
+  }
+
+  prove every range in ranges { front.takes(range.start) and front.takes(range.end - 1) }
+  if front.first_left is some(left) {
+    prove not covers(ranges, left)
+    alone = [Range { start: left, end: left + 1 }]
+    prove covers(alone, left) and total_cost(alone, costs) <= budget
+    prove not planner.is_cover_of(alone, front.positions, costs)
+  }
+}
+
+spec fn is_best_cover(ranges: [Range], taken: [Size], dirty: BitSet, costs: Costs) -> Bool {
+  planner.is_best_cover_of(ranges, taken, costs)
+    and (every range in ranges { range.end <= 1 << 48 })
+    and every position in taken { dirty.has(position) }
+}
+
+proof fn all_bridges_pay(ranges: [Range], taken: [Size], dirty: BitSet, costs: Costs) {
   require ranges.size <= Size.max_items()  // A user's release doesn't take this for granted.
-  require is_best_cover(ranges, dirty, costs)
+  require is_best_cover(ranges, taken, dirty, costs)
   claim every range in ranges { bridges_pay(range.start, range.end, dirty, costs) }
 
   prove every index, range in ranges {
@@ -27,7 +69,7 @@ proof fn all_bridges_pay(ranges: [Range], dirty: BitSet, costs: Costs) {
       }
     }
   } by {
-    bridge_pays(ranges, dirty, costs, index, start, end)
+    bridge_pays(ranges, taken, dirty, costs, index, start, end)
   }
 }
 
@@ -35,6 +77,7 @@ proof fn all_bridges_pay(ranges: [Range], dirty: BitSet, costs: Costs) {
 // better, so it has to cost more.
 proof fn bridge_pays(
   ranges: [Range],
+  taken: [Size],
   dirty: BitSet,
   costs: Costs,
   index: Size,
@@ -42,7 +85,7 @@ proof fn bridge_pays(
   end: Size,
 ) {
   require index < ranges.size, ranges[index].start < start < end < ranges[index].end
-  require is_best_cover(ranges, dirty, costs)
+  require is_best_cover(ranges, taken, dirty, costs)
   require every position in start..end { not dirty.has(position) }
   claim costs.per_item * (end - start) < costs.per_transfer
 
@@ -50,7 +93,7 @@ proof fn bridge_pays(
   right = Range { start: end, end: ranges[index].end }
   split = ranges.without(index) + [left, right]
   room_for_one_more(ranges, index, ranges.size - 1)
-  prove are_short_enough(split, costs)
+  prove planner.is_cover_of(split, taken, costs)
 
   // Splitting adds a transfer, and saves the gap's items.
   prove total_cost(split, costs)

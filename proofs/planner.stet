@@ -211,6 +211,7 @@ proof fn traced_is_a_cover(positions: [Size], last_starts: [Size], costs: Costs,
   claim every i in 0..count { covers(ranges, positions[i]) }
   claim every range in ranges { count > 0 and range.end <= positions[count - 1] + 1 }
   claim every range in ranges { is_tight(range, positions) }
+  claim ranges.size <= count
 
   decreases count
 
