@@ -183,6 +183,10 @@ pub fn DirtyArray.price(self, mirror: MirrorId) -> i128 fails Problem {
     result == 0
   }
 
+  claim if succeeds and @mirrors.get(mirror) is some(priced) {
+    ledger.is_least_cost(result, priced.ledger.dirty, priced.costs)
+  }
+
   found = @mirrors.get(mirror) else fail :unknown_mirror
   found.ledger.price(found.costs)
 }

@@ -34,6 +34,7 @@ pub type Ledger {
     if @dirty.has(position) { 0 <= position < @carriers.size }
   }
   claim @dirty_count == count_below(@dirty, @carriers.size)
+  claim @resume_point == 0 or @resume_point < @carriers.size
   claim every number, range in @under_way {
     no_transfer < number < @next_number and range.end <= @carriers.size
   }

@@ -1,5 +1,6 @@
 // This file is only here for its proof, and the package's users can't import it.
-import ./dirtyarray { Costs, DirtyArray, MirrorId, Ticket, Transfer }
+import ./dirtyarray { Costs, DirtyArray, MirrorId, Plan, Ticket, Transfer }
+import ./line
 
 // Everything that can happen to an array while it has a mirror. A `which` picks any transfer that
 // was ever planned for the mirror, so they arrive in any order. Each is reported on at any time
@@ -268,12 +269,138 @@ spec fn awaits_only(
     }
 }
 
-// In any state, a mirror's price is the cost of the plan that's made next. `price` only reads the
-// array, so it can't have changed that plan.
+// In any state, a mirror's price is the cost of the ordinary plan that's made next. `price` only
+// reads the array, so it can't have changed that plan.
 pub fn price_then_plan(edit array: DirtyArray<Int>, mirror: MirrorId) -> Bool {
   proved require array.has_mirror(mirror)
   claim succeeds and result
 
   price = array.price(mirror)
   array.plan(mirror).cost == price
+}
+
+// In any state, a budget that meets the price buys all that's dirty, at that price.
+pub fn price_then_plan_within(edit array: DirtyArray<Int>, mirror: MirrorId, budget: i128) -> Bool {
+  proved require array.has_mirror(mirror)
+  claim succeeds and result
+
+  price = array.price(mirror)
+  if budget < price { return true }
+  plan = array.plan(mirror, budget)
+  prove plan.left == 0
+  plan.left == 0 and plan.cost == price
+}
+
+// Every call that can be made while a position waits. A ticket can be any, of any mirror.
+pub type Call =
+  | set(position: Int, value: Int)
+  | write(start: Int, values: List<Int>)
+  | plan(MirrorId, budget: i128?)
+  | acknowledge(Ticket)
+  | report_failure(Ticket)
+  | restart(MirrorId)
+  | add(costs: Costs, is_up_to_date: Bool)
+  | remove(MirrorId)
+
+// How many plans have passed a position over, and how many of them sent the one that we watch.
+pub data Wait { plans: Size = 0, sendings: Size = 0, is_over: Bool = false }
+
+// Makes the calls until a plan takes this dirty position. Whatever they are, the plans that pass it
+// over send the watched position at most once, and that can be any. So they're fewer than the
+// array's positions.
+pub fn wait_through(
+  edit array: DirtyArray<Int>,
+  mirror: MirrorId,
+  position: Size,
+  watched: Size,
+  calls: [Call],
+) -> Wait {
+  proved require position < array.items.size and array.is_dirty(mirror, position)
+  claim never fails
+  claim result.sendings <= 1 and result.plans < array.items.size
+  claim result.is_over or array.is_dirty(mirror, position)
+
+  var wait = Wait {}
+  for call in calls {
+    invariant not wait.is_over and is_in_line(array, mirror, position, watched, wait)
+
+    if call is :plan(planned, budget) and planned == mirror {
+      wait = take_turn(edit array, mirror, position, watched, wait, budget) catch _ { continue }
+      if wait.is_over { break }
+    } else {
+      make_call(edit array, mirror, position, call) catch _ {}
+    }
+  }
+
+  wait
+}
+
+// Each plan brings the resume point closer to the position, and what it sent is behind in line.
+spec fn is_in_line(
+  array: DirtyArray<Int>,
+  mirror: MirrorId,
+  position: Int,
+  watched: Int,
+  wait: Wait,
+) -> Bool {
+  start = array.resume_point(mirror)
+  distance = if start <= position { position - start } else { array.items.size - start + position }
+  position < array.items.size
+    and array.is_dirty(mirror, position)
+    and 0 <= start < array.items.size
+    and wait.plans + distance < array.items.size
+    and (wait.sendings == 0 or (wait.sendings == 1 and line.is_ahead(position, watched, start)))
+}
+
+fn take_turn(
+  edit array: DirtyArray<Int>,
+  mirror: MirrorId,
+  position: Size,
+  watched: Size,
+  wait: Wait,
+  budget: i128?,
+) -> Wait {
+  proved require not wait.is_over and is_in_line(array, mirror, position, watched, wait)
+  claim array.items.size == old array.items.size
+  claim if fails { identical(array, old array) }
+  claim if succeeds {
+    if result.is_over {
+      result.plans == wait.plans and result.sendings == wait.sendings
+    } else {
+      is_in_line(array, mirror, position, watched, result)
+    }
+  }
+
+  plan = array.plan(mirror, budget)
+  if sends(plan, position) { return Wait { ..wait, is_over: true } }
+  prove array.is_dirty(mirror, position) and plan.left > 0 and plan.transfers.size > 0
+  prove line.is_ahead(
+    plan.transfers[0].start,
+    array.resume_point(mirror),
+    (old array).resume_point(mirror),
+  )
+
+  Wait { plans: wait.plans + 1, sendings: wait.sendings + Int(sends(plan, watched)) }
+}
+
+fn sends(plan: Plan<Int>, position: Size) -> Bool {
+  plan.transfers.any(transfer => 0 <= position - transfer.start < transfer.values.size)
+}
+
+// Makes any call, other than one that plans for this mirror or removes it.
+fn make_call(edit array: DirtyArray<Int>, mirror: MirrorId, position: Size, call: Call) {
+  proved require position < array.items.size and array.is_dirty(mirror, position)
+  claim array.items.size == old array.items.size and array.is_dirty(mirror, position)
+  claim array.resume_point(mirror) == (old array).resume_point(mirror)
+
+  match call {
+    :set(at, value) => array.set(at, value)
+    :write(start, values) => array.write(start, values)
+    :plan(other, budget) => if other != mirror { _ = array.plan(other, budget) }
+    :acknowledge(ticket) => array.acknowledge(ticket)
+    :report_failure(ticket) => array.report_failure(ticket)
+    :restart(any_mirror) => array.mark_all_dirty(any_mirror)
+    :add(costs, is_up_to_date) => _ = array.add_mirror(costs, is_up_to_date)
+    :remove(other) => if other != mirror { array.remove_mirror(other) }
+  }
 }
