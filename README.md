@@ -7,7 +7,7 @@ transfers, and tell it how each one ended.
 Add it to a Stet program with `stet add PATH_TO_THIS_FOLDER local/dirtyarray`. Then write
 `may use Random.below` under its entry in your package.stet. It draws one number for each mirror, so
 that an array can refuse another's mirror ids and tickets. Your first `stet prove` or release takes
-about 40 s longer, since it proves the planner again.
+about a minute longer, since it proves the planner again.
 
 ```stet
 import local/dirtyarray { Costs, DirtyArray }
@@ -42,7 +42,8 @@ demo/main.stet is a longer example, with two mirrors, a write during a transfer 
 | `add_mirror(costs)` | Adds a mirror that needs everything, or nothing with `is_up_to_date: true`. |
 | `set(position, value)`, `write(start, values)` | Stores the values that differ, and dirties their positions for every mirror. |
 | `plan(mirror)` | Returns the cheapest `transfers` and their `cost`, and puts the dirty positions under way. Each transfer has a `start`, its own copy of the `values`, and a `ticket`. |
-| `price(mirror)` | Returns the `cost` that `plan` would return now, which is 0 if nothing is dirty. It changes nothing. |
+| `plan(mirror, budget)` | The same, for as many dirty positions as the budget can pay for. The plan's `left` says how many stay dirty, which is 0 without a budget. |
+| `price(mirror)` | Returns the `cost` that `plan(mirror)` would return now, which is 0 if nothing is dirty. It changes nothing. |
 | `acknowledge(ticket)` | Says that a transfer arrived. |
 | `report_failure(ticket)` | Says that it failed, so that its range is sent again. |
 | `status(mirror, position)` | Returns `:clean`, `:dirty` or `:under_way`. |
@@ -51,8 +52,43 @@ demo/main.stet is a longer example, with two mirrors, a write during a transfer 
 | `mark_all_dirty(mirror)` | Has everything sent again, as after a device restarts. |
 | `remove_mirror(mirror)` | Forgets a mirror. |
 
-A call that's refused fails with `:out_of_range`, `:unknown_mirror` or `:not_under_way`, and changes
-nothing. Values are compared by `==`, so -0.0 doesn't replace 0.0, and writing a NaN always dirties.
+A call that's refused fails with `:out_of_range`, `:unknown_mirror`, `:not_under_way` or
+`:budget_too_small`, and changes nothing. Values are compared by `==`, so -0.0 doesn't replace 0.0,
+and writing a NaN always dirties.
+
+## Sending a budget at a time
+If a link can only carry so much in each tick, give the plan a budget, in the units of the mirror's
+costs. It can differ each time, and you can mix plans with and without one. With the `send` above:
+
+```stet
+fn main() {
+  var row = DirtyArray.new(List.filled(32, u8(0)))
+  costs = Costs { per_transfer: 4, per_item: 1, max_length: 16 }
+  display = row.add_mirror(costs, is_up_to_date: true)
+  row.set(30, 9)
+
+  for tick in 1..=3 {
+    row.write(0, List.filled(6, u8(tick)))  // This alone is more than the link can carry.
+    for transfer in row.plan(display, budget: 8).transfers {
+      was_sent = send(transfer.start, transfer.values)
+      if was_sent { row.acknowledge(transfer.ticket) } else { row.report_failure(transfer.ticket) }
+    }
+  }
+}
+```
+It prints `0: [1, 1, 1, 1]`, `4: [2, 2]` and `30: [9]`, so the busy start doesn't hold up the end.
+- **What's taken.** A mirror's dirty positions stand in line: first those from its resume point up,
+  and then those from 0 up. A plan takes as many from the front as can be covered within the budget,
+  and sends them as an ordinary plan would if only they were dirty. The rest stay dirty, and go later
+  with the values that they have then.
+- **Where it resumes.** The resume point moves to the first position in line that was left, or to 0 if
+  none was. Only a plan moves it, so what's written or fails behind it waits for its turn.
+- **How long a position can wait.** The plans that pass it over never send anything twice between
+  them, so it waits for less than one trip round the array. In an array of n items, it goes in one of
+  the next n plans that aren't refused. If each budget can pay for a run of k items, at most n / k
+  plans pass it over, rounded up. Above, k is 4, so that's 8. If its transfer fails, it waits again.
+- **A budget that's too small** is refused with `:budget_too_small`. That's one below 0, or below
+  `per_transfer + per_item` while anything is dirty.
 
 ## What you have to do
 - **Report on every transfer.** Until you do, no plan repeats it. Report a failure only once the
@@ -86,13 +122,25 @@ each dirty one. Each transfer takes about 120 bytes more. On a 4K frame (bench/m
 of 1, and so 8 million transfers, it took 2.2 s and 1.2 GB. A price is just the planning, with no
 tickets and no items copied. It took 4 ms for the 100,000 pixels, and 0.2 s for them all.
 
+A plan with a budget takes time in proportion to the items that it sends, however much is dirty, and
+scans at most a few bits for each position. The whole frame took 0.2 s in 2,025 plans, and about as
+long in 129,600. With one pixel in each of 8 million plans, it took 1.5 s.
+
 ## What's proved
-- A plan's transfers carry the present value of every dirty position. They're in order, don't
-  overlap, and keep within the array and the maximum length.
-- A plan costs what it says, and no other ranges within that length cover the dirty positions for
-  less. A tie goes to the fewest items, and then to the fewest transfers.
-- A price is exactly the cost of the plan that would be made next (`price_then_plan` in proved.stet),
-  and is 0 if nothing is dirty. Asking for it can't change the array, which is only lent for reading.
+- A plan's transfers carry the present value of every position that it takes, which without a budget
+  is every dirty one. They're in order, don't overlap, and keep within the array and the maximum
+  length.
+- A plan costs what it says, and no other ranges within that length cover the positions that it took
+  for less. A tie goes to the fewest items, and then to the fewest transfers.
+- A plan never costs more than its budget. It takes the front of the line and skips nothing, and no
+  ranges within the budget would cover the next position too. It takes something if anything is dirty.
+- What a plan doesn't take stays dirty, and `left` is exactly how many that is. The resume point starts
+  at 0, a plan moves it as described above, and no other call does.
+- Whatever calls are made, the plans that pass a dirty position over send no position twice between
+  them, and are fewer than the array's items (`wait_through` in proved.stet).
+- A price is exactly the cost of the ordinary plan that would be made next (`price_then_plan` in
+  proved.stet), and is 0 if nothing is dirty. A plan whose budget meets it has that cost too, and
+  leaves nothing. Asking for it can't change the array, which is only lent for reading.
 - Each transfer starts and ends on a dirty position, and every gap that it bridges costs less than
   another transfer would.
 - A mirror keeps the costs that it was added with, and stays until you remove it. Its id is never
@@ -107,14 +155,16 @@ tickets and no items copied. It took 4 ms for the 100,000 pixels, and 0.2 s for 
 - `is_up_to_date` is true exactly when nothing is dirty and nothing is under way, and
   `tickets_under_way` lists just the tickets that were planned and not reported on, oldest first.
 - Planning or reporting for one mirror leaves the items and every other mirror as they were.
-- A call is refused only for a position outside the array, a mirror that it doesn't have or a ticket
-  that isn't under way. It then fails with that problem, and changes nothing.
+- A call is refused only for a position outside the array, a mirror that it doesn't have, a ticket
+  that isn't under way or a budget that's too small. It then fails with that problem, and changes
+  nothing.
 - If you do what's listed above, a device holds all of the array's values when `is_up_to_date` is
   true. It holds the value at each clean position whenever you've reported on all that has reached
-  it. That's so after any sequence of calls, with transfers that arrive in any order or garble their
-  range, and reports that come late (`mirror_through` in proved.stet).
+  it. That's so after any sequence of calls, with any mix of plans, transfers that arrive in any
+  order or garble their range, and reports that come late (`mirror_through` in proved.stet).
 - From any state, a mirror is up to date once you've reported on what's under way, made one more plan
-  and acknowledged its transfers in turn, with no write meanwhile (`catch_up` in proved.stet).
+  without a budget and acknowledged its transfers in turn, with no write meanwhile (`catch_up` in
+  proved.stet).
 - Every call ends, and no index or sum goes out of range. The one panic that's left is a check at
   run time, that there's a number left for a new mirror or transfer.
 
@@ -135,9 +185,12 @@ tickets and no items copied. It took 4 ms for the 100,000 pixels, and 0.2 s for 
 - That nothing is resent over a link that's reliable and in order, if the reports are in order too,
   however many plans are under way.
 - That a long run is cut with its remainder last.
+- That where covers tie in cost, items and transfers, a plan with a budget picks the same one as an
+  ordinary plan.
+- That at most n / k plans pass a position over. What's proved is the looser limit, of fewer than n.
 - That the numbers last until an array has had 2^56 mirrors, or a mirror about as many transfers.
 - Items other than integers, with texts and floats.
 - That another program can be released with the package, for the two that test/user.sh tries.
 
-The times and sizes above were measured by hand. test/large.stet checks the plans for a 4K frame, but
-not how long they take.
+The times and sizes above were measured by hand. test/large.stet checks the plans for a 4K frame. Of
+their time, it only checks that sending the frame in small plans takes less than 10 s.

@@ -1,5 +1,5 @@
 #!/bin/sh
-# Adds the package to a new program, and runs and releases the README's example, as a user would.
+# Adds the package to a new program, and runs and releases the README's examples, as a user would.
 set -eu
 package=$PWD
 program=$(mktemp -d)
@@ -12,7 +12,14 @@ stet add "$package" local/dirtyarray > added.txt 2>&1 || { cat added.txt; exit 1
 grep -qF 'has 1 call of `panic`. ' added.txt || { cat added.txt; exit 1; }
 
 echo '  may use Random.below' >> package.stet
-awk '/^```/ { is_code = !is_code; next } is_code' "$package/README.md" > src/main.stet
+example() { awk -v n="$1" '/^```/ { fences += 1; next } fences == 2 * n - 1' "$package/README.md"; }
+
+# The second example is another main for the first.
+{ example 1 | sed '/^fn main/,$d'; example 2; } > src/main.stet
+stet run src/main.stet > printed.txt
+printf '0: [1, 1, 1, 1]\n4: [2, 2]\n30: [9]\n' | diff - printed.txt
+
+example 1 > src/main.stet
 stet run src/main.stet > printed.txt
 printf '3: [7, 0, 8, 9]\n20: [1]\n' | diff - printed.txt
 
@@ -22,4 +29,4 @@ release
 
 sed 's|import dirtyarray|import local/dirtyarray|' "$package/tests/every_call.stet" > src/main.stet
 release
-[ "$(out/main)" = '12 clean true' ]
+[ "$(out/main)" = '12 5 clean true' ]

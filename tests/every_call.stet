@@ -4,7 +4,7 @@
 must only panic explicitly
 must terminate
 
-import dirtyarray { Costs, DirtyArray, MirrorId, Ticket }
+import dirtyarray { Costs, DirtyArray, MirrorId, Plan, Ticket }
 
 data Cell { label: Text, brightness: F64 }
 
@@ -12,6 +12,12 @@ fn send_all(edit board: DirtyArray<Cell>, mirror: MirrorId) -> List<Ticket> {
   claim every position in 0..board.items.size { not board.is_dirty(mirror, position) }
 
   board.plan(mirror).transfers.map(transfer => transfer.ticket)
+}
+
+fn send_some(edit board: DirtyArray<Cell>, mirror: MirrorId, budget: Int) -> Plan<Cell> {
+  claim if succeeds { result.cost <= budget }
+
+  board.plan(mirror, budget)
 }
 
 fn price_after_sending(edit board: DirtyArray<Cell>, mirror: MirrorId) -> i128 {
@@ -39,7 +45,9 @@ fn main() {
   for ticket in board.tickets_under_way(sign) { settle(edit board, ticket, false) }
   board.mark_all_dirty(sign)
   price = board.price(sign)
+  part = send_some(edit board, sign, 5)
+  for transfer in part.transfers { settle(edit board, transfer.ticket, true) }
   for ticket in send_all(edit board, sign) { settle(edit board, ticket, true) }
-  Console.print("{price} {board.status(sign, 6)} {board.is_up_to_date(sign)}")
+  Console.print("{price} {part.left} {board.status(sign, 6)} {board.is_up_to_date(sign)}")
   board.remove_mirror(sign)
 }
