@@ -122,9 +122,9 @@ each dirty one. Each transfer takes about 120 bytes more. On a 4K frame (bench/m
 of 1, and so 8 million transfers, it took 2.2 s and 1.2 GB. A price is just the planning, with no
 tickets and no items copied. It took 4 ms for the 100,000 pixels, and 0.2 s for them all.
 
-A plan with a budget takes time in proportion to the items that it sends, however much is dirty, and
-scans at most a few bits for each position. The whole frame took 0.2 s in 2,025 plans, and about as
-long in 129,600. With one pixel in each of 8 million plans, it took 1.5 s.
+A plan with a budget scans the bits from its resume point until the budget runs out. Apart from that,
+it takes time in proportion to what the budget could pay for, however much is dirty. The whole frame
+took 0.2 s in 2,025 plans, and about as long in 129,600. With one pixel in each plan, it took 1.5 s.
 
 ## What's proved
 - A plan's transfers carry the present value of every position that it takes, which without a budget
