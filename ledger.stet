@@ -259,24 +259,18 @@ pub fn Ledger.plan(edit self, costs: Costs, budget: i128? = none) -> Cover {
     line.whole(@dirty, costs)
   }
 
-  prove front.is_front_of(@dirty, @resume_point) and front.has_best_cover(costs)
   proof front_is_sent_alone(front, @dirty, @resume_point, costs, budget else 0)
   proof all_bridges_pay(front.cover.ranges, front.positions, @dirty, costs)
   @put_under_way(front.cover.ranges)
   @resume_point = front.first_left else 0
+
+  // The ranges hold no dirty position that wasn't taken, so the rest are still dirty.
   prove every position: Int {
     @dirty.has(position) == (before.dirty.has(position) and not front.takes(position))
   }
 
   proof count_is_zero_if_empty(@dirty, @carriers.size)
-  prove if front.first_left is some(left) { @dirty.has(left) }
   prove (@dirty_count > 0) == (front.first_left is not none)
-  prove every other: List<Range> {
-    if are_short_enough(other, costs) and covers_taken(other, before.dirty, @dirty) {
-      planner.is_cover_of(other, front.positions, costs)
-    }
-  }
-
   front.cover
 }
 
@@ -390,7 +384,6 @@ pub fn Ledger.report(edit self, number: Size, outcome: Outcome) -> Bool {
 
   range = @under_way.swap_remove(number) else return false
   for position in range.start..range.end {
-    invariant @dirty_count == count_below(@dirty, @carriers.size)
     invariant every n: Int {
       @dirty.has(n)
         == (before.dirty.has(n)

@@ -87,7 +87,6 @@ pub fn front_within(dirty: BitSet, resume_point: Size, costs: Costs, budget: i12
   lower = stretch_within(dirty, 0, costs, budget - upper.cover.cost)
   spec parts = (lower, upper)
   positions = lower.positions + upper.positions
-  prove is_too_dear(dirty, costs, budget)
   proof parts_add_up(parts.0, parts.1, dirty, resume_point, costs, budget)
   cover = planner.cheapest_cover(positions, costs)
   Front { positions, cover, first_left: lower.first_left }
@@ -104,8 +103,11 @@ fn stretch_within(dirty: BitSet, start: Size, costs: Costs, budget: i128) -> Fro
   var next = dirty.first_from(start)
   while next is some(position) {
     invariant search.costs == costs and search.positions() == positions
-    invariant 0 <= cost <= budget and cost == search.cost_of_first(positions.size)
+
+    // So far it has every dirty position before the next, and can pay for them.
     invariant is_stretch(positions, next, dirty, start)
+      and 0 <= cost <= budget
+      and cost == search.cost_of_first(positions.size)
     decreases (1 << 48) - (next else (1 << 48))
 
     search.add(position)

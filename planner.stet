@@ -219,7 +219,6 @@ pub fn Search.ranges_for(self, positions: [Size]) -> List<Range> {
 
   last_starts = @last_starts[..positions.size]
   spec least = @history.least[..positions.size + 1]
-  prove is_achieved(least, positions, last_starts, @costs) and is_unbeaten(least, positions, @costs)
   prove every other: List<Range> {
     if is_cover_of(other, positions, @costs) {
       least[positions.size].is_as_good_as(totals_of(other, @costs))

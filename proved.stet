@@ -145,12 +145,6 @@ fn plan(edit array: DirtyArray<Int>, edit device: Device, budget: i128?) {
   claim is_tracked(array, device) and device.is_same_as(old device)
 
   transfers = array.plan(device.mirror, budget).transfers
-  prove every ticket, _ in device.arrived {
-    array.has_issued(ticket)
-      and array.is_in_range(ticket, device.position)
-        == (old array).is_in_range(ticket, device.position)
-  }
-
   prove if will_be_mended(old array, device) { will_be_mended(array, device) }
   device.planned.extend(transfers)
 }
@@ -287,6 +281,8 @@ pub fn price_then_plan_within(edit array: DirtyArray<Int>, mirror: MirrorId, bud
   price = array.price(mirror)
   if budget < price { return true }
   plan = array.plan(mirror, budget)
+
+  // The ranges that were priced cover any front of the line, so nothing can be left.
   prove plan.left == 0
   plan.left == 0 and plan.cost == price
 }
@@ -322,6 +318,7 @@ pub fn wait_through(
 
   var wait = Wait {}
   for call in calls {
+    // A plan that passes the position over keeps this, and no other call affects it.
     invariant not wait.is_over and is_in_line(array, mirror, position, watched, wait)
 
     if call is :plan(planned, budget) and planned == mirror {

@@ -40,12 +40,10 @@ proof fn front_is_sent_alone(
     }
   }
 
-  prove every range in ranges { front.takes(range.start) and front.takes(range.end - 1) }
   if front.first_left is some(left) {
-    prove not covers(ranges, left)
+    prove not covers(ranges, left)  // Otherwise the front wouldn't be the longest.
     alone = [Range { start: left, end: left + 1 }]
     prove covers(alone, left) and total_cost(alone, costs) <= budget
-    prove not planner.is_cover_of(alone, front.positions, costs)
   }
 }
 

@@ -77,7 +77,6 @@ proof fn parts_add_up(
   }
 
   prove is_cover_of(ranges, positions, costs) and total_cost(ranges, costs) <= budget
-  prove lower.first_left is some(first) and first < resume_point
 }
 
 // If one of the other ranges reaches from `left` to the upper part, they cover the whole line.
@@ -100,14 +99,7 @@ proof fn one_more_is_too_dear(
   claim total_cost(other, costs) > budget
 
   prove is_cover_of(other, lower.positions, costs)
-  prove is_cover_of(other, upper.positions, costs)
-  if other.any(range => range.start <= left and range.end > resume_point) {
-    prove every position: Int {
-      if dirty.has(position) { covers(other, position) }
-    }
-
-    return
-  }
+  if other.any(range => range.start <= left and range.end > resume_point) { return }
 
   below = other.filter(range => range.start <= left)
   above = other.filter(range => range.start > left)
