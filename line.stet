@@ -100,7 +100,7 @@ fn stretch_within(dirty: BitSet, start: Size, costs: Costs, budget: i128) -> Fro
   claim result.is_longest_within(budget, costs)
 
   var search = Search.new(costs), positions = List<Size>(), cost: i128 = 0
-  var next = dirty.first_from(start)
+  var reached = start, next = dirty.first_from(start)
   while next is some(position) {
     invariant search.costs == costs and search.positions() == positions
 
@@ -108,13 +108,15 @@ fn stretch_within(dirty: BitSet, start: Size, costs: Costs, budget: i128) -> Fro
     invariant is_stretch(positions, next, dirty, start)
       and 0 <= cost <= budget
       and cost == search.cost_of_first(positions.size)
-    decreases (1 << 48) - (next else (1 << 48))
+    decreases (1 << 57) - reached
 
+    if position < reached { never }  // So even a check without the claims sees that this ends.
     search.add(position)
     if search.cost() > budget { break }
     positions.push(position)
     cost = search.cost()
-    next = dirty.first_from(position + 1)
+    reached = position + 1
+    next = dirty.first_from(reached)
   }
 
   cover = Cover { ranges: search.ranges_for(positions), cost }
