@@ -183,9 +183,7 @@ pub fn DirtyArray.price(self, mirror: MirrorId) -> i128 fails Problem {
     result == 0
   }
 
-  claim if succeeds and @mirrors.get(mirror) is some(priced) {
-    ledger.is_least_cost(result, priced.ledger.dirty, priced.costs)
-  }
+  claim if succeeds { @has_price(mirror, result) }
 
   found = @mirrors.get(mirror) else fail :unknown_mirror
   found.ledger.price(found.costs)
@@ -224,6 +222,8 @@ pub fn DirtyArray.plan(edit self, mirror: MirrorId, budget: i128? = none) -> Pla
     result.left == @count_dirty(mirror)
       and (result.left == 0) == every position in 0..@items.size { not @is_dirty(mirror, position) }
   }
+
+  claim if succeeds and result.left == 0 { before.has_price(mirror, result.cost) }
 
   // A link never stalls in silence.
   claim if succeeds and (any position in 0..@items.size { before.is_dirty(mirror, position) }) {
@@ -566,6 +566,12 @@ spec fn DirtyArray.would_change(self, position: Int, start: Int, values: [T]) ->
   0 <= position < @items.size
     and 0 <= position - start < values.size
     and @items[position] != values[position - start]
+}
+
+// This is the least that any cover of the dirty positions costs.
+spec fn DirtyArray.has_price(self, mirror: MirrorId, cost: Int) -> Bool {
+  found = @mirrors.get(mirror) else return false
+  ledger.is_least_cost(cost, found.ledger.dirty, found.costs)
 }
 
 // The budget is below 0, or something is dirty and it can't pay for a transfer of one item.
