@@ -57,7 +57,12 @@ pub spec fn Ledger.has_same_transfers(self, other: Ledger) -> Bool {
 }
 
 pub spec fn count_below(positions: BitSet, limit: Int) -> Int {
-  range_list(0, limit).count(position => positions.has(position))
+  range_list(0, limit).count(position => is_member(position, positions))
+}
+
+// Unlike `has`, this takes a number of any size, which a user's release insists on.
+spec fn is_member(position: Int, positions: BitSet) -> Bool {
+  0 <= position <= Int.max_value() and positions.has(position)
 }
 
 pub spec fn covers_all(ranges: [Range], positions: BitSet) -> Bool {
@@ -163,21 +168,10 @@ pub fn Ledger.mark_dirty(edit self, position: Size) {
   claim @has_same_transfers(old self) and @resume_point == old @resume_point
   claim every n: Int { @dirty.has(n) == (n == position or (old @dirty).has(n)) }
 
-  add_and_count(edit @dirty, edit @dirty_count, position, @carriers.size)
-}
-
-// The count is of the positions below `limit`.
-inline fn add_and_count(edit positions: BitSet, edit count: Size, position: Size, limit: Size) {
-  proved require position < limit and count == count_below(positions, limit)
-  claim count == count_below(positions, limit)
-  claim every n: Int {
-    positions.has(n) == (n == position or (old positions).has(n))
-  }
-
-  spec before = positions
-  is_new = positions.add(position)
-  proof count_changes_by_one(before, positions, position, limit)
-  count += Int(is_new)
+  spec counted = @dirty
+  is_new = @dirty.add(position)
+  proof count_changes_by_one(counted, @dirty, position, @carriers.size)
+  @dirty_count += Int(is_new)
 }
 
 pub fn Ledger.mark_all_dirty(edit self) {
@@ -212,7 +206,10 @@ pub fn Ledger.least_budget(self, costs: Costs) -> i128 {
 pub fn Ledger.plan(edit self, costs: Costs, budget: i128? = none) -> Cover {
   spec before = old self
 
-  proved require if budget is some(limit) { limit >= @least_budget(costs) }
+  proved require if budget is some(limit) {
+    limit >= if @dirty_count == 0 { 0 } else { planner.price(1, costs) }
+  }
+
   claim @has_lost_front_of(before) and (budget is not none or @dirty_count == 0)
   claim if before.dirty_count > 0 { result.ranges.size > 0 }
   claim (@dirty_count == 0) == every position in 0..@carriers.size { not @dirty.has(position) }
@@ -259,6 +256,8 @@ pub fn Ledger.plan(edit self, costs: Costs, budget: i128? = none) -> Cover {
     line.whole(@dirty, costs)
   }
 
+  proof count_is_zero_if_empty(@dirty, @carriers.size)
+  prove if front.first_left is some(left) { @dirty.has(left) and @dirty_count > 0 }
   proof front_is_sent_alone(front, @dirty, @resume_point, costs, budget else 0)
   proof all_bridges_pay(front.cover.ranges, front.positions, @dirty, costs)
   @put_under_way(front.cover.ranges)
@@ -384,6 +383,7 @@ pub fn Ledger.report(edit self, number: Size, outcome: Outcome) -> Bool {
 
   range = @under_way.swap_remove(number) else return false
   for position in range.start..range.end {
+    invariant @dirty_count == count_below(@dirty, @carriers.size)
     invariant every n: Int {
       @dirty.has(n)
         == (before.dirty.has(n)
@@ -399,9 +399,10 @@ pub fn Ledger.report(edit self, number: Size, outcome: Outcome) -> Bool {
     // right. An older one may have arrived already, so it's no help.
     carrier = @carriers[position]
     may_be_wrong = if number < carrier { not @under_way.has(carrier) } else { outcome == :failed }
-    if may_be_wrong {
-      add_and_count(edit @dirty, edit @dirty_count, position, @carriers.size)
-    }
+    spec counted = @dirty
+    is_new = may_be_wrong and @dirty.add(position)
+    proof count_changes_by_one(counted, @dirty, position, @carriers.size)
+    @dirty_count += Int(is_new)
   }
 
   true

@@ -16,12 +16,6 @@ pub spec fn is_ahead(position: Int, other: Int, resume_point: Int) -> Bool {
   }
 }
 
-pub spec fn fits_in_a_list(dirty: BitSet) -> Bool {
-  every position: Int {
-    if dirty.has(position) { 0 <= position < 1 << 48 }
-  }
-}
-
 // The positions that are taken, in ascending order, with their best cover and the first in line
 // that's left.
 pub data Front { positions: List<Size>, cover: Cover, first_left: Size? }
@@ -59,7 +53,6 @@ pub spec fn Front.is_longest_within(self, budget: Int, costs: Costs) -> Bool {
 
 // Returns the whole line.
 pub fn whole(dirty: BitSet, costs: Costs) -> Front {
-  proved require fits_in_a_list(dirty)
   claim result.first_left is none and result.is_front_of(dirty, 0) and result.has_best_cover(costs)
 
   positions = dirty.list()
@@ -70,7 +63,7 @@ pub fn whole(dirty: BitSet, costs: Costs) -> Front {
 // Returns as many from the front of the line as can be covered within the budget. Each search stops
 // where its budget runs out, so the time doesn't depend on how long the line is.
 pub fn front_within(dirty: BitSet, resume_point: Size, costs: Costs, budget: i128) -> Front {
-  proved require fits_in_a_list(dirty) and budget >= 0
+  proved require budget >= 0
   claim result.is_front_of(dirty, resume_point)
   claim result.has_best_cover(costs)
   claim result.is_longest_within(budget, costs)
@@ -94,7 +87,7 @@ pub fn front_within(dirty: BitSet, resume_point: Size, costs: Costs, budget: i12
 
 // Returns as many of the dirty positions from `start` up as can be covered within the budget.
 fn stretch_within(dirty: BitSet, start: Size, costs: Costs, budget: i128) -> Front {
-  proved require fits_in_a_list(dirty) and budget >= 0
+  proved require budget >= 0
   claim result.is_stretch_of(dirty, start)
   claim result.has_best_cover(costs)
   claim result.is_longest_within(budget, costs)

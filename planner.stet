@@ -97,7 +97,7 @@ type Opening { index: Size, start: Size, before: Tally }
 
 // Returns the tally of the cover whose last range runs from this opening to `end`.
 fn Opening.closed_at(self, end: Int, costs: Costs) -> Tally {
-  proved require @start < end <= 1 << 48
+  proved require @start < end <= 1 << 56
   claim result.totals() == @before.totals().plus_range(end - @start, costs)
   claim result.is_bounded_by(end)
 
@@ -145,7 +145,7 @@ pub fn Search.new(costs: Costs) -> Search {
 }
 
 pub inline fn Search.add(edit self, position: Size) {
-  proved require position < 1 << 48 and every earlier in @positions() { earlier < position }
+  proved require position < 1 << 56 and every earlier in @positions() { earlier < position }
   claim @costs == old @costs and @positions() == (old self).positions() + [position]
   claim every count in 0..@positions().size {
     @cost_of_first(count) == (old self).cost_of_first(count)
@@ -177,6 +177,9 @@ pub inline fn Search.add(edit self, position: Size) {
   proof push_keeps_best_first(@openings.items(), ranks, reach, newest, rank)
   @openings.push_back(newest)
   spec ranks = ranks + [rank]
+
+  // A user's release needs this spelled out, to get from the best rank to the best totals below.
+  prove every i in 0..=index { ranks[i] == least[i].rank_at(positions[i], @costs) }
   while end - @openings[0].start > @costs.max_length {
     invariant @openings.size > 0 and after_last(@openings.items(), reach) == index + 1
     invariant every i in 0..reach { end - positions[i] > @costs.max_length }
@@ -192,6 +195,8 @@ pub inline fn Search.add(edit self, position: Size) {
 
   prove every first in reach..=index {
     @best.totals().is_as_good_as(least[first].plus_range(end - positions[first], @costs))
+  } by {
+    rank_decides(least, positions, @openings.items()[0].index, first, end, @costs)
   }
 
   @last_starts.push(@openings[0].index)
@@ -235,7 +240,7 @@ pub fn Search.ranges_for(self, positions: [Size]) -> List<Range> {
 
 // Returns the best cover of the positions, which have to be in ascending order.
 pub fn cheapest_cover(positions: [Size], costs: Costs) -> Cover {
-  proved require is_ascending(positions) and every position in positions { position < 1 << 48 }
+  proved require is_ascending(positions) and every position in positions { position < 1 << 56 }
   claim is_best_cover_of(result.ranges, positions, costs)
   claim result.cost == total_cost(result.ranges, costs)
 

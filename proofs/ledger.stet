@@ -2,14 +2,19 @@
 // this is compiled.
 part of ledger
 
-proof fn count_changes_by_one(before: BitSet, after: BitSet, position: Int, limit: Int) {
-  require 0 <= position < limit
+proof fn count_changes_by_one(before: BitSet, after: BitSet, position: Size, limit: Size) {
+  require position < limit
   require every n in 0..limit { n == position or before.has(n) == after.has(n) }
   claim count_below(after, limit) - Int(after.has(position))
     == count_below(before, limit) - Int(before.has(position))
   claim 0 <= count_below(after, limit) <= limit
 
-  count_differs_at(range_list(0, limit), position, n => before.has(n), n => after.has(n))
+  count_differs_at(
+    range_list(0, limit),
+    position,
+    n => is_member(n, before),
+    n => is_member(n, after),
+  )
 }
 
 proof fn count_is_zero_if_empty(positions: BitSet, limit: Size) {
@@ -28,7 +33,8 @@ proof fn front_is_sent_alone(
   spec ranges = front.cover.ranges
 
   require front.is_front_of(dirty, resume_point), front.has_best_cover(costs)
-  require ranges.size <= Size.max_items(), line.fits_in_a_list(dirty)
+  require ranges.size <= Size.max_items()
+  require if front.first_left is some(left) { left < 1 << 48 }
   require if front.first_left is not none {
     front.is_longest_within(budget, costs) and budget >= planner.price(1, costs)
   }

@@ -22,6 +22,22 @@ spec fn Totals.rank_at(self, start: Int, costs: Costs) -> Totals {
   Totals { cost: @cost - costs.per_item * start, items: @items - start, transfers: @transfers }
 }
 
+proof fn rank_decides(
+  least: [Totals],
+  positions: [Size],
+  better: Int,
+  other: Int,
+  end: Int,
+  costs: Costs,
+) {
+  require least.size == positions.size, 0 <= better < least.size, 0 <= other < least.size
+  require least[better].rank_at(positions[better], costs)
+    .is_as_good_as(least[other].rank_at(positions[other], costs))
+
+  claim least[better].plus_range(end - positions[better], costs)
+    .is_as_good_as(least[other].plus_range(end - positions[other], costs))
+}
+
 // What a search has been given and has worked out. least[n] is the best totals for the first n
 // positions, a better rank is a better opening, and the positions before the index `reach` are too
 // far back to open a range.
@@ -153,7 +169,7 @@ proof fn no_cover_is_better(
 
 spec fn can_be_traced(positions: [Size], last_starts: [Size]) -> Bool {
   is_ascending(positions)
-    and (every position in positions { position < 1 << 48 })
+    and (every position in positions { position < 1 << 56 })
     and last_starts.size == positions.size
     and every last in 0..last_starts.size { last_starts[last] <= last }
 }
