@@ -184,6 +184,10 @@ pub inline fn Search.add(edit self, position: Size) {
     invariant @openings.size > 0 and after_last(@openings.items(), reach) == index + 1
     invariant every i in 0..reach { end - positions[i] > @costs.max_length }
 
+    // Dropping the first opening leaves the rest as they were.
+    invariant are_true_to(@openings.items(), positions, least, index + 1)
+      and are_best_first(@openings.items(), ranks, reach)
+
     spec reach = @openings.items()[0].index + 1
     @openings.pop_front()
   }
