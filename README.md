@@ -124,7 +124,7 @@ tickets and no items copied. It took 4 ms for the 100,000 pixels, and 0.2 s for 
 
 A plan with a budget scans the bits from its resume point until the budget runs out. Apart from that,
 it takes time in proportion to what the budget could pay for, however much is dirty. The whole frame
-took 0.2 s in 2,025 plans, and about as long in 129,600. With one pixel in each plan, it took 1.5 s.
+took 0.2 s in 2,025 plans, and about as long in 129,600. With one pixel in each plan, it took 1.2 s.
 
 ## What's proved
 - A plan's transfers carry the present value of every position that it takes, which without a budget

@@ -399,8 +399,9 @@ pub fn Ledger.report(edit self, number: Size, outcome: Outcome) -> Bool {
     // right. An older one may have arrived already, so it's no help.
     carrier = @carriers[position]
     may_be_wrong = if number < carrier { not @under_way.has(carrier) } else { outcome == :failed }
+    if not may_be_wrong { continue }
     spec counted = @dirty
-    is_new = may_be_wrong and @dirty.add(position)
+    is_new = @dirty.add(position)
     proof count_changes_by_one(counted, @dirty, position, @carriers.size)
     @dirty_count += Int(is_new)
   }
