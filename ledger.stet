@@ -257,6 +257,8 @@ pub fn Ledger.plan(edit self, costs: Costs, budget: i128? = none) -> Cover {
   }
 
   proof count_is_zero_if_empty(@dirty, @carriers.size)
+
+  // If something is left, then something was dirty, so the budget pays for one position.
   prove if front.first_left is some(left) { @dirty.has(left) and @dirty_count > 0 }
   proof front_is_sent_alone(front, @dirty, @resume_point, costs, budget else 0)
   proof all_bridges_pay(front.cover.ranges, front.positions, @dirty, costs)
@@ -269,6 +271,8 @@ pub fn Ledger.plan(edit self, costs: Costs, budget: i128? = none) -> Cover {
   }
 
   proof count_is_zero_if_empty(@dirty, @carriers.size)
+
+  // The claims go by the count, and the front by what it left.
   prove (@dirty_count > 0) == (front.first_left is not none)
   front.cover
 }
@@ -383,6 +387,7 @@ pub fn Ledger.report(edit self, number: Size, outcome: Outcome) -> Bool {
 
   range = @under_way.swap_remove(number) else return false
   for position in range.start..range.end {
+    // The count keeps up with each position that's dirtied.
     invariant @dirty_count == count_below(@dirty, @carriers.size)
     invariant every n: Int {
       @dirty.has(n)

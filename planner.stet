@@ -193,6 +193,8 @@ pub inline fn Search.add(edit self, position: Size) {
   }
 
   @best = @openings[0].closed_at(end, @costs)
+
+  // The first opening has the best rank of all that are in reach.
   prove every first in reach..=index {
     ranks[@openings.items()[0].index].is_as_good_as(ranks[first])
   }
