@@ -1,15 +1,20 @@
 # Notes
 
 ## Open questions about the spec
-There are none.
+- **What if a device changes a position while a transfer for it is under way?** The ticket doesn't say.
+  The transfer may land afterward and put its older value back, and the array can't tell whether it
+  did. So to keep rule 1, the report on that transfer dirties the position, and the device is sent its
+  own value. The other way is to send nothing, which can call a stale device up to date.
 
 ## Rules that must always hold
 1. A mirror that's called up to date holds exactly what the array holds, with any mix of plans.
 2. A plan covers the positions that it takes, with transfers that don't overlap, leave the array or
    exceed the maximum length. Without a budget, it takes every dirty position.
 3. No other set of transfers covers them for less, and a clean gap is bridged only when that pays.
-4. A write made after a transfer was planned stays dirty when that transfer is acknowledged.
-5. What a failed transfer carried is sent again, even if an older one is acknowledged afterward.
+4. A write made after a transfer was planned stays dirty when that transfer is acknowledged. If it
+   came from that mirror, and the transfer may have overwritten it, it becomes dirty then.
+5. What a failed transfer carried is sent again, even if an older one is acknowledged afterward, unless
+   the device's own value for it is written after the failure is reported.
 6. Writing an equal value dirties nothing.
 7. Planning for one mirror, or reporting on its transfers, never changes what another is owed.
 8. An array refuses another array's mirror ids and tickets.
@@ -24,12 +29,15 @@ There are none.
 14. A plan never costs more than its budget. It takes as many positions from the front of the line as
     can be covered within that, and skips none.
 15. No dirty position waits for ever, whatever is written or fails meanwhile: the plans that pass it
-    over never send any position twice between them.
+    over never send any position twice between them. A write of it from that mirror ends the wait.
 16. Only a mirror's own plans move its resume point: to the first position in line that was left, or
     to 0 if none was.
 17. A link never stalls in silence. While anything is dirty, a plan takes something or is refused.
 18. Apart from scanning one bit for each position, a plan with a budget takes time in proportion to
     what the budget could pay for, however much is dirty.
+19. A change that comes from one mirror is owed to every other mirror, like any write.
+20. A write from a mirror never makes anything dirty for that mirror, and leaves none of its positions
+    dirty there, whether or not their values changed. It issues no ticket.
 
 ## Other rules
 - A long run is cut into full transfers, with the remainder last.
@@ -42,7 +50,9 @@ There are none.
   that keep their order don't pay for a resend.
 - A failed transfer may have garbled its whole range, with the gaps that it bridged. So all of that
   becomes dirty, apart from what a later transfer is still bringing.
+- If a device gives the value that the array has, at a position that isn't dirty for it, nothing
+  changes. So a position that's under way stays so, and echoing a transfer causes no resend.
 - The package may draw a random stamp for each mirror, and needs no other access.
 - Values are equal when `==` says so, floats too.
-- `add_mirror` and `plan` panic once 2^56 numbers have been used, so a `must not panic` program can't
-  use the package.
+- `add_mirror`, `plan` and `write_from` panic once 2^56 numbers have been used, so a `must not panic`
+  program can't use the package.
