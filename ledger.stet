@@ -25,6 +25,7 @@ pub type Ledger {
   pub readonly resume_point: Size,
   // For each position, the number of the last transfer that was planned while it was dirty. Unless
   // it's dirty again, that transfer and later ones have its present value, and older ones may not.
+  // `mark_held` counts as a transfer here.
   pub readonly carriers: List<Size>,
   pub readonly under_way: Map<Size, Range>,
   // Transfers are numbered in the order in which they're planned.
@@ -179,6 +180,34 @@ pub fn Ledger.mark_all_dirty(edit self) {
 
   _ = @dirty.add_range(0, @carriers.size)
   @dirty_count = @carriers.size
+}
+
+// Records that the mirror holds the present values of these positions, so that none is dirty.
+//
+// A transfer that's under way may still land on them with older values. So this counts as a newer
+// transfer that has already arrived, and `report` treats the others as having been overtaken.
+pub fn Ledger.mark_held(edit self, range: Range) {
+  spec before = old self
+
+  proved require range.end <= @carriers.size
+  claim every position: Int {
+    @dirty.has(position) == (before.dirty.has(position) and not range.start <= position < range.end)
+  }
+
+  claim every number: Size { @under_way.get(number) == before.under_way.get(number) }
+  claim @resume_point == before.resume_point and @next_number == before.next_number + 1
+  claim @carriers.size == before.carriers.size and every position, carrier in @carriers {
+    carrier
+      == if before.dirty.has(position) and not @dirty.has(position) {
+        before.next_number
+      } else {
+        before.carriers[position]
+      }
+  }
+
+  number = @next_number
+  @put_under_way([range])
+  _ = @under_way.swap_remove(number)
 }
 
 // Returns what `plan` would cost now, without a budget.

@@ -93,4 +93,22 @@ test "a dirty position is counted once, however often it's dirtied" {
   expect ledger.dirty_count == 6
 }
 
+test "what the mirror holds isn't dirty, and isn't counted" {
+  var ledger = Ledger.new(5)
+  for position in [0, 1, 3, 4] { ledger.mark_dirty(position) }
+  ledger.mark_held(Range { start: 1, end: 4 })
+  expect ledger.picture() == "D...D" and ledger.dirty_count == 2
+  expect ledger.numbers_under_way().is_empty()
+}
+
+test "a transfer dirties what the mirror came to hold after it was planned, and no more" {
+  var ledger = Ledger.new(5)
+  number = ledger.send([0, 2, 3])
+  for position in [0, 1, 4] { ledger.mark_dirty(position) }
+  ledger.mark_held(Range { start: 0, end: 5 })
+  expect ledger.picture() == "..uu." and not ledger.is_up_to_date()
+  (outcome, expected) = each((Outcome.delivered, "DD..."), (Outcome.failed, "DDDD."))
+  expect ledger.report(number, outcome) and ledger.picture() == expected
+}
+
 test "numbers last for as long as the README says" { expect number_after((1 << 56) - 1) == 1 << 56 }
