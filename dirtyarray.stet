@@ -85,8 +85,8 @@ pub unique type DirtyArray<T: Owned + Copy + Equal> {
       }
     }
   }
-  // No method changes an item behind a mirror's back.
-  claim every pub method {
+  // No method changes an item behind a mirror's back. With `write_from`, one mirror has it already.
+  claim every pub method except [write_from] {
     @items.size == old @items.size and every position, item in @items {
       identical(item, (old @items)[position]) or every id: MirrorId {
         if @mirrors.has(id) { @is_dirty(id, position) }
@@ -173,6 +173,18 @@ pub fn DirtyArray.write(edit self, start: Int, values: [T]) fails Problem {
 
   if not 0 <= start <= @items.size - values.size { fail :out_of_range }
   for offset, value in values { @set(start + offset, value) }
+}
+
+// Writes values that this mirror's device holds now. It's an ordinary write for every other mirror,
+// and leaves none of these positions dirty for this one.
+//
+// A transfer that's still under way may land on them with older values. If so, they become dirty
+// when it's reported on, so report on what has already arrived before you call this.
+pub fn DirtyArray.write_from(edit self, mirror: MirrorId, start: Int, values: [T]) fails Problem {
+  if not @mirrors.has(mirror) { fail :unknown_mirror }
+  @write(start, values)
+  if values.is_empty() { return }
+  @mirrors[mirror].ledger.mark_held(Range { start, end: start + values.size })
 }
 
 // Returns the `cost` that a plan with no budget would have now, without putting anything under way.
