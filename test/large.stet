@@ -40,7 +40,29 @@ fn send_in_parts(budget: Int, transfers: Int, length: Int) {
   if left != 0 or device != frame.items { panic("the device has the whole frame") }
 }
 
+// Reads the whole frame back from one device, all at once or in small parts.
+fn read_back(length: Int) {
+  var frame = DirtyArray.new(List.filled(size, u8(0))), device = List.filled(size, u8(0))
+  costs = Costs { per_transfer: 6, per_item: 1, max_length: 1024 }
+  source = frame.add_mirror(costs)
+  other = frame.add_mirror(costs, is_up_to_date: true)
+  part = List.filled(length, u8(1))
+  started = Clock.monotonic()
+  for start in 0..size by length {
+    frame.write_from(source, start, part)
+    if Clock.monotonic() - started > 10s { panic("small writes don't pay for the whole frame") }
+  }
+
+  if not frame.is_up_to_date(source) { panic("nothing goes back to the device that was read") }
+  if not catches_up(edit frame, other, edit device, size / 1024 * 6 + size) or device.has(0) {
+    panic("the other device gets the whole frame")
+  }
+}
+
 fn main() {
+  read_back(length: size)
+  read_back(length: 16)
+
   // That's 2,025 plans, whose costs add up to 33,501,600.
   send_in_parts(budget: 16_544, transfers: 4, length: 1024)
 

@@ -14,6 +14,8 @@ type Budget = Int where -1 <= it <= 30
 type Step =
   | set(Position, Value)
   | write(Position, List<Value>)
+  | change(Which, Position, List<Value>)
+  | read_back(Which)
   | plan(Which)
   | plan_within(Which, Budget)
   | deliver(Which, u8)
@@ -61,6 +63,24 @@ fn World.store(edit self, start: Position, values: [Int]) {
     if @expected[start + offset] == value { continue }
     @expected[start + offset] = value
     for edit statuses in wanted { statuses[start + offset] = :dirty }
+  }
+
+  expect [@statuses(0), @statuses(1)] == wanted
+}
+
+// The device changes by itself, and its values are written as coming from it.
+fn World.change(edit self, which: Which, start: Position, values: [Int]) {
+  var wanted = [@statuses(0), @statuses(1)]
+  edit device = @devices[which]
+  @array.write_from(device.mirror, start, values)
+  for offset, value in values {
+    position = start + offset
+    is_changed = @expected[position] != value
+    if is_changed { wanted[1 - which][position] = :dirty }
+    if is_changed or wanted[which][position] == :dirty { wanted[which][position] = :clean }
+    @expected[position] = value
+    device.cells[position] = value
+    device.sent_meanwhile[position].clear()
   }
 
   expect [@statuses(0), @statuses(1)] == wanted
@@ -174,6 +194,9 @@ fn World.take_step(edit self, step: Step) {
     :set(position, value) => @store(position, [value])
     :write(start, values) =>
       @store(start, values.first_items(size - start).map(value => Int(value)))
+    :change(which, start, values) =>
+      @change(which, start, values.first_items(size - start).map(value => Int(value)))
+    :read_back(which) => @change(which, 0, @devices[which].cells)
     :plan(which) => @plan(which)
     :plan_within(which, budget) => @plan_within(which, budget)
     :deliver(which, pick) => @arrive(which, pick, true)
@@ -259,6 +282,24 @@ test "three overlapping transfers can end in any order and any way" {
   for left in reverse 1..=3 {
     pick = u8(each(0..left))
     world.take_step(if each(true, false) { :deliver(1, pick) } else { :garble(1, pick) })
+  }
+
+  world.expect_to_catch_up()
+}
+
+test "a device can change before, between or after two overlapping transfers" {
+  var world = World.new()
+  moment = each(0..=4)
+  change: Step = each(:change(1, 1, [0]), :change(1, 0, [2, 1, 2]), :read_back(1))
+  for turn in 0..=4 {
+    if turn == moment { world.take_step(change) }
+    if turn < 2 {
+      world.take_step(:write(0, [turn + 1, each(0, 1), turn + 1]))
+      world.take_step(:plan(1))
+    } else if turn < 4 {
+      pick = u8(each(0..4 - turn))
+      world.take_step(if each(true, false) { :deliver(1, pick) } else { :garble(1, pick) })
+    }
   }
 
   world.expect_to_catch_up()
