@@ -181,6 +181,53 @@ pub fn DirtyArray.write(edit self, start: Int, values: [T]) fails Problem {
 // A transfer that's still under way may land on them with older values. If so, they become dirty
 // when it's reported on, so report on what has already arrived before you call this.
 pub fn DirtyArray.write_from(edit self, mirror: MirrorId, start: Int, values: [T]) fails Problem {
+  spec before = old self
+
+  claim never panics except [ledger.number_after]
+  claim if not before.mirrors.has(mirror) {
+    fails :unknown_mirror
+  } else if 0 <= start <= before.items.size - values.size {
+    succeeds
+  } else {
+    fails :out_of_range
+  }
+
+  // The values are stored, and owed to every other mirror, just as by `write`.
+  claim if succeeds {
+    @has_stored(start, values, before) and every other: MirrorId {
+      other == mirror or @owes_changes_to(other, start, values, before)
+    }
+  }
+
+  // Nothing becomes dirty for this mirror, and just these positions stop being so.
+  claim if succeeds {
+    every position in 0..@items.size {
+      @is_dirty(mirror, position)
+        == (before.is_dirty(mirror, position) and not 0 <= position - start < values.size)
+    }
+  }
+
+  claim every ticket: Ticket { @range_of(ticket) == before.range_of(ticket) }
+  claim every ticket: Ticket {
+    if before.has_issued(ticket) { @has_issued(ticket) }
+  }
+
+  // A value that the mirror wasn't known to have is clean, and outdates every transfer so far. The
+  // other positions go on waiting for the same transfers.
+  claim if succeeds {
+    every position in 0..@items.size {
+      is_news = 0 <= position - start < values.size
+        and (before.is_dirty(mirror, position) or before.would_change(position, start, values))
+      if is_news {
+        @is_clean(mirror, position)
+          and @carrier_of(mirror, position) is some(carrier)
+          and not before.has_issued(carrier)
+      } else {
+        @carrier_of(mirror, position) == before.carrier_of(mirror, position)
+      }
+    }
+  }
+
   if not @mirrors.has(mirror) { fail :unknown_mirror }
   @write(start, values)
   if values.is_empty() { return }
@@ -556,20 +603,31 @@ spec fn DirtyArray.differs_only_in(self, mirror: MirrorId, before: DirtyArray<T>
 // The values that differ from the old items are stored, and dirty for every mirror. Nothing else
 // has changed.
 spec fn DirtyArray.has_written(self, start: Int, values: [T], before: DirtyArray<T>) -> Bool {
-  @items.size == before.items.size
-    and (every position, item in @items {
-      is_changed = before.would_change(position, start, values)
-      identical(item, if is_changed { values[position - start] } else { before.items[position] })
-    })
-    and every mirror: MirrorId {
-      @mirrors.has(mirror) == before.mirrors.has(mirror)
-        and if @mirrors.get(mirror) is some(now) and before.mirrors.get(mirror) is some(was) {
-          now.costs == was.costs
-            and now.ledger.has_same_transfers(was.ledger)
-            and every position in 0..@items.size {
-              now.ledger.dirty.has(position)
-                == (was.ledger.dirty.has(position) or before.would_change(position, start, values))
-            }
+  @has_stored(start, values, before)
+    and every mirror: MirrorId { @owes_changes_to(mirror, start, values, before) }
+}
+
+spec fn DirtyArray.has_stored(self, start: Int, values: [T], before: DirtyArray<T>) -> Bool {
+  @items.size == before.items.size and every position, item in @items {
+    is_changed = before.would_change(position, start, values)
+    identical(item, if is_changed { values[position - start] } else { before.items[position] })
+  }
+}
+
+spec fn DirtyArray.owes_changes_to(
+  self,
+  mirror: MirrorId,
+  start: Int,
+  values: [T],
+  before: DirtyArray<T>,
+) -> Bool {
+  @mirrors.has(mirror) == before.mirrors.has(mirror)
+    and if @mirrors.get(mirror) is some(now) and before.mirrors.get(mirror) is some(was) {
+      now.costs == was.costs
+        and now.ledger.has_same_transfers(was.ledger)
+        and every position in 0..@items.size {
+          now.ledger.dirty.has(position)
+            == (was.ledger.dirty.has(position) or before.would_change(position, start, values))
         }
     }
 }

@@ -8,6 +8,7 @@ import ./line
 pub type Step =
   | set(position: Int, value: Int)
   | write(start: Int, values: List<Int>)
+  | change_itself(start: Int, values: List<Int>)
   | plan(budget: i128?)
   | deliver(which: Int)
   | garble(which: Int, garbage: Int)
@@ -18,6 +19,7 @@ pub type Step =
 // The same calls, for the array's other mirrors.
 pub type OtherStep =
   | add(costs: Costs, is_up_to_date: Bool)
+  | write_from(MirrorId, start: Int, values: List<Int>)
   | plan(MirrorId, budget: i128?)
   | acknowledge(Ticket)
   | report_failure(Ticket)
@@ -117,6 +119,7 @@ fn take_step(edit array: DirtyArray<Int>, edit device: Device, step: Step) {
   match step {
     :set(position, value) => set(edit array, device, position, value)
     :write(start, values) => write(edit array, device, start, values)
+    :change_itself(start, values) => change_itself(edit array, edit device, start, values)
     :plan(budget) => plan(edit array, edit device, budget)
     :deliver(which) => arrive(array, edit device, which, none)
     :garble(which, garbage) => arrive(array, edit device, which, garbage)
@@ -138,6 +141,15 @@ fn write(edit array: DirtyArray<Int>, device: Device, start: Int, values: [Int])
   claim is_tracked(array, device)
 
   array.write(start, values)
+}
+
+// The device can do this at any time, even with transfers on their way to it or not reported on.
+fn change_itself(edit array: DirtyArray<Int>, edit device: Device, start: Int, values: [Int]) {
+  proved require is_tracked(array, device)
+  claim is_tracked(array, device) and device.is_same_as(old device)
+
+  array.write_from(device.mirror, start, values)
+  if values.get(device.position - start) is some(value) { device.held = value }
 }
 
 fn plan(edit array: DirtyArray<Int>, edit device: Device, budget: i128?) {
@@ -196,6 +208,9 @@ fn change_other(edit array: DirtyArray<Int>, device: Device, change: OtherStep) 
 
   match change {
     :add(costs, is_up_to_date) => _ = array.add_mirror(costs, is_up_to_date)
+    :write_from(other, start, values) => if other != device.mirror {
+      array.write_from(other, start, values)
+    }
     :plan(other, budget) => if other != device.mirror { _ = array.plan(other, budget) }
     :acknowledge(ticket) => if ticket.mirror != device.mirror { array.acknowledge(ticket) }
     :report_failure(ticket) => if ticket.mirror != device.mirror { array.report_failure(ticket) }
@@ -291,6 +306,7 @@ pub fn price_then_plan_within(edit array: DirtyArray<Int>, mirror: MirrorId, bud
 pub type Call =
   | set(position: Int, value: Int)
   | write(start: Int, values: List<Int>)
+  | write_from(MirrorId, start: Int, values: List<Int>)
   | plan(MirrorId, budget: i128?)
   | acknowledge(Ticket)
   | report_failure(Ticket)
@@ -384,7 +400,8 @@ fn sends(plan: Plan<Int>, position: Size) -> Bool {
   plan.transfers.any(transfer => 0 <= position - transfer.start < transfer.values.size)
 }
 
-// Makes any call, other than one that plans for this mirror or removes it.
+// Makes any call, other than one that plans for this mirror, removes it or writes this position
+// from it.
 fn make_call(edit array: DirtyArray<Int>, mirror: MirrorId, position: Size, call: Call) {
   proved require position < array.items.size and array.is_dirty(mirror, position)
   claim array.items.size == old array.items.size and array.is_dirty(mirror, position)
@@ -393,6 +410,10 @@ fn make_call(edit array: DirtyArray<Int>, mirror: MirrorId, position: Size, call
   match call {
     :set(at, value) => array.set(at, value)
     :write(start, values) => array.write(start, values)
+    :write_from(source, start, values) => if source != mirror
+        or not start <= position < i128(start) + values.size {
+      array.write_from(source, start, values)
+    }
     :plan(other, budget) => if other != mirror { _ = array.plan(other, budget) }
     :acknowledge(ticket) => array.acknowledge(ticket)
     :report_failure(ticket) => array.report_failure(ticket)
