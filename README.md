@@ -41,6 +41,7 @@ demo/main.stet is a longer example, with two mirrors, a write during a transfer 
 | `DirtyArray.new(items)` | Makes an array of a fixed size, of any type that has `==`. Read it as `array.items`. |
 | `add_mirror(costs)` | Adds a mirror that needs everything, or nothing with `is_up_to_date: true`. |
 | `set(position, value)`, `write(start, values)` | Stores the values that differ, and dirties their positions for every mirror. |
+| `write_from(mirror, start, values)` | Writes values that this mirror's device holds now. It's an ordinary write for the other mirrors, and leaves none of the positions dirty for this one. |
 | `plan(mirror)` | Returns the cheapest `transfers` and their `cost`, and puts the dirty positions under way. Each transfer has a `start`, its own copy of the `values`, and a `ticket`. |
 | `plan(mirror, budget)` | The same, for as many dirty positions as the budget can pay for. The plan's `left` says how many stay dirty, which is 0 without a budget. |
 | `price(mirror)` | Returns the `cost` that `plan(mirror)` would return now, which is 0 if nothing is dirty. It changes nothing. |
@@ -90,6 +91,32 @@ It prints `0: [1, 1, 1, 1]`, `4: [2, 2]` and `30: [9]`, so the busy start doesn'
 - **A budget that's too small** is refused with `:budget_too_small`. That's one below 0, or below
   `per_transfer + per_item` while anything is dirty.
 
+## Taking a change from a device
+If a device changes by itself, as when someone moves a fader, write the values as coming from its
+mirror. The other mirrors get them, and it isn't sent them back.
+
+```stet
+fn main() {
+  var row = DirtyArray.new(List.filled(32, u8(0)))
+  costs = Costs { per_transfer: 4, per_item: 1, max_length: 16 }
+  desk = row.add_mirror(costs, is_up_to_date: true)
+  screen = row.add_mirror(costs, is_up_to_date: true)
+  row.write_from(desk, 10, [5, 6])
+  Console.print("desk {row.price(desk)}, screen {row.price(screen)}")
+}
+```
+It prints `desk 0, screen 6`, since only the screen is owed a transfer.
+- **The device's values win.** None of the positions stays dirty for it, even one that was waiting for
+  a plan. So reading a whole device back needs no transfers to it. The call issues no ticket, and
+  moves no resume point.
+- **A transfer that's under way to it can undo its change.** The array can't tell which came first. So
+  when you report on that transfer, the positions where it may have put an older value become dirty,
+  and the device is sent its own values there. If the device only echoes what the transfer carries, and
+  nothing was written there meanwhile, an acknowledgment dirties nothing.
+- **In each tick, report on what has arrived, then read the device, and then plan.** Its latest
+  values then clear what the reports dirtied, and a fader that keeps moving causes no transfers.
+- **An unknown mirror** is refused with `:unknown_mirror`, whatever the start.
+
 ## What you have to do
 - **Report on every transfer.** Until you do, no plan repeats it. Report a failure only once the
   transfer can no longer arrive.
@@ -98,6 +125,8 @@ It prints `0: [1, 1, 1, 1]`, `4: [2, 2]` and `30: [9]`, so the busy start doesn'
   has, wait for one plan to end before you make the next. If it keeps their order, you can report in
   any order, though that may cause a resend. One plan's transfers never overlap, so their order
   doesn't matter.
+- **Give `write_from` only what the device holds now.** If a transfer has reached those positions since
+  the device was read, and you've reported on it, drop the reading or use `write`.
 
 ## An array can't be copied
 A copy wouldn't know what its mirrors were sent afterward, so a program that copies an array, or
@@ -126,6 +155,9 @@ A plan with a budget scans the bits from its resume point until the budget runs 
 it takes time in proportion to what the budget could pay for, however much is dirty. The whole frame
 took 0.2 s in 2,025 plans, and about as long in 129,600. With one pixel in each plan, it took 1.2 s.
 
+`write_from` takes time in proportion to its values, as a write does. Reading the whole frame back
+with three mirrors took 60 ms in one call, and 0.2 s with one pixel in each.
+
 ## What's proved
 - A plan's transfers carry the present value of every position that it takes, which without a budget
   is every dirty one. They're in order, don't overlap, and keep within the array and the maximum
@@ -137,7 +169,8 @@ took 0.2 s in 2,025 plans, and about as long in 129,600. With one pixel in each 
 - What a plan doesn't take stays dirty, and `left` is exactly how many that is. The resume point starts
   at 0, a plan moves it as described above, and no other call does.
 - Whatever calls are made, the plans that pass a dirty position over send no position twice between
-  them, and are fewer than the array's items (`wait_through` in proved.stet).
+  them, and are fewer than the array's items (`wait_through` in proved.stet). It waits until a plan
+  takes it or it's written from that mirror.
 - A price is exactly the cost of the ordinary plan that would be made next (`price_then_plan` in
   proved.stet), and is 0 if nothing is dirty. A plan whose budget meets it has that cost too, and
   leaves nothing. Asking for it can't change the array, which is only lent for reading.
@@ -145,11 +178,15 @@ took 0.2 s in 2,025 plans, and about as long in 129,600. With one pixel in each 
   another transfer would.
 - A mirror keeps the costs that it was added with, and stays until you remove it. Its id is never
   used again.
-- Writing an equal value changes nothing. Any other write is stored, and dirties just its own
-  positions, for every mirror. No call changes an item without dirtying it for every mirror.
+- With `set` or `write`, an equal value changes nothing. Any other is stored, and dirties just its own
+  position, for every mirror. No call changes an item without dirtying it for every mirror, apart from
+  the one that the value came from.
+- `write_from` stores what `write` would, and dirties the same positions for every other mirror. For
+  its own, it dirties nothing, and just its positions stop being dirty. It puts no transfer under way,
+  and ends none.
 - An acknowledgment cleans the positions that were waiting for that transfer. It never cleans a dirty
   one, so a write made after planning stays dirty. It only dirties one that a later transfer had
-  already brought.
+  already brought, or that was written from that mirror after the transfer was planned.
 - A failure dirties the transfer's range, apart from what's waiting for a later transfer, and nothing
   outside it.
 - `is_up_to_date` is true exactly when nothing is dirty and nothing is under way, and
@@ -161,18 +198,20 @@ took 0.2 s in 2,025 plans, and about as long in 129,600. With one pixel in each 
 - If you do what's listed above, a device holds all of the array's values when `is_up_to_date` is
   true. It holds the value at each clean position whenever you've reported on all that has reached
   it. That's so after any sequence of calls, with any mix of plans, transfers that arrive in any
-  order or garble their range, and reports that come late (`mirror_through` in proved.stet).
+  order or garble their range, reports that come late, and devices that change by themselves
+  (`mirror_through` in proved.stet).
 - From any state, a mirror is up to date once you've reported on what's under way, made one more plan
   without a budget and acknowledged its transfers in turn, with no write meanwhile (`catch_up` in
   proved.stet).
 - Every call ends, and no index or sum goes out of range. The one panic that's left is a check at
-  run time, that there's a number left for a new mirror or transfer.
+  run time, that there's a number left for a new mirror, a transfer or a write from a mirror.
 
 ## Where the proofs stop
 - The planner's proof is the same for any type of item, and the rest are checked for arrays of Int.
   They assume the claims of Stet's own libraries, and that memory doesn't run out.
 - The proof about a device has one array. It takes each transfer to arrive at most once, and a device
-  to lose what it holds only as you call `mark_all_dirty`.
+  to lose what it holds only as you call `mark_all_dirty`, and to change by itself only as you call
+  `write_from`.
 - It's proved that a mirror's id has a newly drawn stamp, and that an array refuses an id that it
   doesn't have. That two arrays don't draw the same stamp is a matter of chance: about 1 in 2^63 for
   each pair of mirrors. In a test with parameters, Stet makes up the stamps, and they may be equal.
@@ -183,14 +222,17 @@ took 0.2 s in 2,025 plans, and about as long in 129,600. With one pixel in each 
 - That a program can't copy an array or make up a ticket. The compiler checks that in each program,
   and test/misuse.sh tries it.
 - That nothing is resent over a link that's reliable and in order, if the reports are in order too,
-  however many plans are under way.
+  however many plans are under way, so long as the device doesn't change by itself.
+- That a fader that keeps moving causes no transfers, if each tick's reports come first.
 - That a long run is cut with its remainder last.
 - That where covers tie in cost, items and transfers, a plan with a budget picks the same one as an
   ordinary plan.
 - That at most n / k plans pass a position over. What's proved is the looser limit, of fewer than n.
-- That the numbers last until an array has had 2^56 mirrors, or a mirror about as many transfers.
+- That the numbers last until an array has had 2^56 mirrors, or a mirror about as many transfers and
+  calls of `write_from`.
 - Items other than integers, with texts and floats.
 - That another program can be released with the package, for the two that test/user.sh tries.
 
 The times and sizes above were measured by hand. test/large.stet checks the plans for a 4K frame. Of
-their time, it only checks that sending the frame in small plans takes less than 10 s.
+their time, it only checks that sending the frame in small plans, or reading it back, takes less than
+10 s.

@@ -36,6 +36,12 @@ fn settle(edit board: DirtyArray<Cell>, ticket: Ticket, has_arrived: Bool) {
   if has_arrived { board.acknowledge(ticket) } else { board.report_failure(ticket) }
 }
 
+fn take_from(edit board: DirtyArray<Cell>, mirror: MirrorId, cell: Cell) {
+  claim if succeeds { not board.is_dirty(mirror, 0) }
+
+  board.write_from(mirror, 0, [cell])
+}
+
 fn main() {
   var board = DirtyArray.new(List.filled(8, Cell { label: "", brightness: 0.0 }))
   sign = board.add_mirror(Costs { per_transfer: 2, per_item: 1, max_length: 4 })
@@ -48,6 +54,7 @@ fn main() {
   part = send_some(edit board, sign, 5)
   for transfer in part.transfers { settle(edit board, transfer.ticket, true) }
   for ticket in send_all(edit board, sign) { settle(edit board, ticket, true) }
+  take_from(edit board, sign, Cell { label: "Hull", brightness: 1.0 })
   Console.print("{price} {part.left} {board.status(sign, 6)} {board.is_up_to_date(sign)}")
   board.remove_mirror(sign)
 }
