@@ -29,6 +29,14 @@ fn send_in_parts(edit frame: DirtyArray<u32>, mirror: MirrorId, budget: Int) -> 
   "{plans} plans, {Clock.monotonic() - started}"
 }
 
+// Writes a new value for every pixel as coming from the mirror, and returns how long that took.
+fn read_back(edit frame: DirtyArray<u32>, mirror: MirrorId, length: Int) -> Duration {
+  part = List.filled(length, u32(length))
+  started = Clock.monotonic()
+  for start in 0..pixel_count by length { frame.write_from(mirror, start, part) }
+  Clock.monotonic() - started
+}
+
 fn main() {
   var frame = DirtyArray.new(List.filled(pixel_count, u32(0))), rng = random.new(1)
   mirror = frame.add_mirror(costs)
@@ -45,6 +53,12 @@ fn main() {
   for budget in [40_000_000, 16_544, 296, 44] {
     Console.print(
       "every pixel, on a budget of {budget}: {send_in_parts(edit frame, mirror, budget)}"
+    )
+  }
+
+  for length in [pixel_count, 16, 1] {
+    Console.print(
+      "every pixel, read back {length} at a time: {read_back(edit frame, mirror, length)}"
     )
   }
 }
