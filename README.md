@@ -114,7 +114,8 @@ It prints `desk 0, screen 6`, since only the screen is owed a transfer.
   and the device is sent its own values there. If the device only echoes what the transfer carries, and
   nothing was written there meanwhile, an acknowledgment dirties nothing.
 - **In each tick, report on what has arrived, then read the device, and then plan.** Its latest
-  values then clear what the reports dirtied, and a fader that keeps moving causes no transfers.
+  values then clear what the reports dirtied, and a fader that keeps moving causes no transfers. That
+  needs its value in every tick, even one in which it didn't move.
 - **An unknown mirror** is refused with `:unknown_mirror`, whatever the start.
 
 ## What you have to do
@@ -168,9 +169,9 @@ with three mirrors took 60 ms in one call, and 0.2 s with one pixel in each.
   ranges within the budget would cover the next position too. It takes something if anything is dirty.
 - What a plan doesn't take stays dirty, and `left` is exactly how many that is. The resume point starts
   at 0, a plan moves it as described above, and no other call does.
-- Whatever calls are made, the plans that pass a dirty position over send no position twice between
-  them, and are fewer than the array's items (`wait_through` in proved.stet). It waits until a plan
-  takes it or it's written from that mirror.
+- A dirty position stays dirty until a plan takes it or it's written from that mirror. In an array of
+  n items, fewer than n plans pass it over, and they send no position twice between them, whatever
+  other calls are made (`wait_through` in proved.stet).
 - A price is exactly the cost of the ordinary plan that would be made next (`price_then_plan` in
   proved.stet), and is 0 if nothing is dirty. A plan whose budget meets it has that cost too, and
   leaves nothing. Asking for it can't change the array, which is only lent for reading.
@@ -182,8 +183,8 @@ with three mirrors took 60 ms in one call, and 0.2 s with one pixel in each.
   position, for every mirror. No call changes an item without dirtying it for every mirror, apart from
   the one that the value came from.
 - `write_from` stores what `write` would, and dirties the same positions for every other mirror. For
-  its own, it dirties nothing, and just its positions stop being dirty. It puts no transfer under way,
-  and ends none.
+  the mirror that the values came from, the positions written stop being dirty, and the call dirties
+  nothing, though a later report can. It puts no transfer under way, and ends none.
 - An acknowledgment cleans the positions that were waiting for that transfer. It never cleans a dirty
   one, so a write made after planning stays dirty. It only dirties one that a later transfer had
   already brought, or that was written from that mirror after the transfer was planned.
@@ -195,11 +196,11 @@ with three mirrors took 60 ms in one call, and 0.2 s with one pixel in each.
 - A call is refused only for a position outside the array, a mirror that it doesn't have, a ticket
   that isn't under way or a budget that's too small. It then fails with that problem, and changes
   nothing.
-- If you do what's listed above, a device holds all of the array's values when `is_up_to_date` is
-  true. It holds the value at each clean position whenever you've reported on all that has reached
+- If you follow "What you have to do", a device holds all of the array's values when `is_up_to_date`
+  is true. It holds the value at each clean position whenever you've reported on all that has reached
   it. That's so after any sequence of calls, with any mix of plans, transfers that arrive in any
-  order or garble their range, reports that come late, and devices that change by themselves
-  (`mirror_through` in proved.stet).
+  order or garble their range, and reports that come late (`mirror_through` in proved.stet). It covers
+  a device that changes by itself too, within the limits below.
 - From any state, a mirror is up to date once you've reported on what's under way, made one more plan
   without a budget and acknowledged its transfers in turn, with no write meanwhile (`catch_up` in
   proved.stet).
@@ -209,9 +210,13 @@ with three mirrors took 60 ms in one call, and 0.2 s with one pixel in each.
 ## Where the proofs stop
 - The planner's proof is the same for any type of item, and the rest are checked for arrays of Int.
   They assume the claims of Stet's own libraries, and that memory doesn't run out.
-- The proof about a device has one array. It takes each transfer to arrive at most once, and a device
-  to lose what it holds only as you call `mark_all_dirty`, and to change by itself only as you call
-  `write_from`.
+- The proof about a device assumes that only one array sends to it, and that no transfer arrives
+  twice. It also assumes that you call `write_from` at the moment when the device changes by itself,
+  and `mark_all_dirty` at the moment when it loses what it held. A delay before either call isn't
+  covered, and during one a stale device can be called up to date.
+- It's proved that a device and the array agree, but not that they agree on what you wrote. A reading
+  that's passed to `write_from` replaces a write of yours that hasn't reached the device, even if the
+  reading is just the old value, or what a failed transfer garbled. The other mirrors get it too.
 - It's proved that a mirror's id has a newly drawn stamp, and that an array refuses an id that it
   doesn't have. That two arrays don't draw the same stamp is a matter of chance: about 1 in 2^63 for
   each pair of mirrors. In a test with parameters, Stet makes up the stamps, and they may be equal.
@@ -223,7 +228,8 @@ with three mirrors took 60 ms in one call, and 0.2 s with one pixel in each.
   and test/misuse.sh tries it.
 - That nothing is resent over a link that's reliable and in order, if the reports are in order too,
   however many plans are under way, so long as the device doesn't change by itself.
-- That a fader that keeps moving causes no transfers, if each tick's reports come first.
+- That a fader causes no transfers if its value goes to `write_from` in every tick, after the reports
+  and before the plan. If you skip ticks, it can be sent its own values for as long as it moves.
 - That a long run is cut with its remainder last.
 - That where covers tie in cost, items and transfers, a plan with a budget picks the same one as an
   ordinary plan.
