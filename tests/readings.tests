@@ -1,0 +1,124 @@
+// Devices that are polled, or that echo what they're sent, as a user would read them.
+import dirtyarray { Costs, DirtyArray, MirrorId, Plan, Transfer }
+
+const wire = Costs { per_transfer: 4, per_item: 1, max_length: 16 }
+const zeros: List<Int> = List.filled(32, 0)
+
+// Returns an array of these items, and a desk and a screen that are up to date.
+fn mirrored(items: [Int] = zeros) -> (DirtyArray<Int>, MirrorId, MirrorId) {
+  var array = DirtyArray.new(copy items)
+  desk = array.add_mirror(wire, is_up_to_date: true)
+  screen = array.add_mirror(wire, is_up_to_date: true)
+  (array, desk, screen)
+}
+
+fn zeros_with(changes: [(Int, Int)]) -> List<Int> {
+  var items = zeros
+  for (position, value) in changes { items[position] = value }
+  items
+}
+
+fn summary(plan: Plan<Int>) -> Text {
+  transfers = plan.transfers.map(transfer => "{transfer.start}:{transfer.values} ")
+  "{transfers.join("")}costs {plan.cost}"
+}
+
+// Makes a plan that has one transfer, and leaves that under way.
+fn send<T: Owned + Copy + Equal>(edit array: DirtyArray<T>, mirror: MirrorId) -> Transfer<T> {
+  transfers = array.plan(mirror).transfers
+  expect transfers.size == 1
+  transfers[0]
+}
+
+test "reading a blank device doesn't wipe the array" {
+  nines = List.filled(32, 9)
+  var (array, desk, screen) = mirrored(nines)
+  if each(true, false) { array.mark_all_dirty(desk) } else { desk = array.add_mirror(wire) }
+  array.write_from(desk, 0, zeros)
+  expect array.items == nines and array.is_up_to_date(screen)
+  expect summary(array.plan(desk)) == "0:{nines[..16]} 16:{nines[16..]} costs 40"
+}
+
+test "writes whose transfers failed are sent again, whatever the device holds" {
+  var (array, desk, _) = mirrored()
+  array.set(3, 7)
+  array.set(30, 9)
+  for transfer in array.plan(desk).transfers { array.report_failure(transfer.ticket) }
+  array.write_from(desk, 0, zeros_with([(3, 99)]))
+  expect array.items == zeros_with([(3, 7), (30, 9)])
+  expect summary(array.plan(desk)) == "3:[7] 30:[9] costs 10"
+}
+
+test "a reading skips what's under way and what a budget left, and takes the rest" {
+  var (array, desk, screen) = mirrored()
+  array.set(3, 7)
+  array.set(30, 9)
+  expect summary(array.plan(desk, budget: 5)) == "3:[7] costs 5"
+  array.write_from(desk, 0, zeros_with([(10, 5)]))
+  expect array.status(desk, 3) == :under_way
+  expect array.status(desk, 10) == :clean
+  expect array.status(desk, 30) == :dirty
+  expect summary(array.plan(screen)) == "3:[7] 10:[5] 30:[9] costs 15"
+}
+
+data Desk {
+  mirror: MirrorId,
+  faders: List<Int> = zeros,
+  inbound: List<Transfer<Int>> = [],
+  transfers_sent: Int = 0,
+}
+
+test "a second desk follows the first one's fader" {
+  keeps_moving = each(true, false)
+  var (array, first, second) = mirrored()
+  var desks = [Desk { mirror: first }, Desk { mirror: second }]
+  for tick in 1..=100 {
+    for edit desk in desks {
+      for transfer in desk.inbound {
+        for offset, value in transfer.values { desk.faders[transfer.start + offset] = value }
+        array.acknowledge(transfer.ticket)
+      }
+    }
+
+    if keeps_moving { desks[0].faders[3] = tick } else if tick == 1 { desks[0].faders[3] = 5 }
+    for desk in desks { array.write_from(desk.mirror, 0, desk.faders) }
+    for edit desk in desks {
+      desk.inbound = array.plan(desk.mirror).transfers
+      desk.transfers_sent += desk.inbound.size
+    }
+  }
+
+  expect desks[0].transfers_sent == 0
+  expect desks[1].transfers_sent == if keeps_moving { 100 } else { 1 }
+  expect array.items == zeros_with([(3, if keeps_moving { 100 } else { 5 })])
+  expect desks[0].faders == array.items
+  expect desks[1].faders == zeros_with([(3, if keeps_moving { 99 } else { 5 })])
+}
+
+test "the echoes of two quick writes cause no more transfers" {
+  is_echo_first = each(true, false)
+  var (array, desk, _) = mirrored()
+  array.set(3, 7)
+  older = send(edit array, desk)
+  array.set(3, 8)
+  newer = send(edit array, desk)
+  for transfer in [older, newer] {
+    if not is_echo_first { array.acknowledge(transfer.ticket) }
+    array.write_from(desk, transfer.start, transfer.values)
+    expect array.items[3] == 8
+    if is_echo_first { array.acknowledge(transfer.ticket) }
+    expect array.plan(desk).transfers.is_empty()
+  }
+
+  expect array.items[3] == 8 and array.is_up_to_date(desk)
+}
+
+test "a NaN that's echoed is sent once" {
+  var array = DirtyArray<F64>.new([0.0])
+  desk = array.add_mirror(wire, is_up_to_date: true)
+  array.set(0, 0.0 / 0.0)
+  transfer = send(edit array, desk)
+  array.write_from(desk, transfer.start, transfer.values)
+  array.acknowledge(transfer.ticket)
+  expect array.is_up_to_date(desk) and array.plan(desk).transfers.is_empty()
+}
