@@ -85,11 +85,19 @@ pub unique type DirtyArray<T: Owned + Copy + Equal> {
       }
     }
   }
-  // No method changes an item behind a mirror's back. With `write_from`, one mirror has it already.
-  claim every pub method except [write_from] {
+  // No method changes an item behind a mirror's back, apart from the one that the value came from.
+  claim every pub method except [write_from, record_reading] {
     @items.size == old @items.size and every position, item in @items {
       identical(item, (old @items)[position]) or every id: MirrorId {
         if @mirrors.has(id) { @is_dirty(id, position) }
+      }
+    }
+  }
+  // What's waiting to be sent isn't forgotten, unless you say that the device's own value wins.
+  claim every pub method except [plan, write_from, remove_mirror] {
+    every id: MirrorId {
+      every position in 0..@items.size {
+        if (old self).is_dirty(id, position) { @is_dirty(id, position) }
       }
     }
   }
@@ -232,6 +240,26 @@ pub fn DirtyArray.write_from(edit self, mirror: MirrorId, start: Int, values: [T
   @write(start, values)
   if values.is_empty() { return }
   @mirrors[mirror].ledger.mark_held(Range { start, end: start + values.size })
+}
+
+// Takes in values that this mirror's device holds now, such as those that it was polled for or has
+// echoed.
+pub fn DirtyArray.record_reading(edit self, mirror: MirrorId, start: Int, values: [T])
+    fails Problem {
+  spec before = old self
+
+  // A value that's still owed to the device isn't replaced or canceled, for any mirror.
+  claim every position in 0..@items.size {
+    before.is_clean(mirror, position) or @is_unchanged_at(position, before)
+  }
+
+  // The device isn't sent anything because it was read.
+  claim every position in 0..@items.size {
+    @is_dirty(mirror, position) == before.is_dirty(mirror, position)
+      and @is_clean(mirror, position) == before.is_clean(mirror, position)
+  }
+
+  @write_from(mirror, start, values)
 }
 
 // Returns the `cost` that a plan with no budget would have now, without putting anything under way.
@@ -636,6 +664,15 @@ spec fn DirtyArray.would_change(self, position: Int, start: Int, values: [T]) ->
   0 <= position < @items.size
     and 0 <= position - start < values.size
     and @items[position] != values[position - start]
+}
+
+// The position has the same item, and is dirty or waits for the same transfer for every mirror.
+internal spec fn DirtyArray.is_unchanged_at(self, position: Int, before: DirtyArray<T>) -> Bool {
+  identical(@items.get(position), before.items.get(position)) and every mirror: MirrorId {
+    @is_dirty(mirror, position) == before.is_dirty(mirror, position)
+      and @is_clean(mirror, position) == before.is_clean(mirror, position)
+      and @carrier_of(mirror, position) == before.carrier_of(mirror, position)
+  }
 }
 
 // This is the least that any cover of the dirty positions costs.

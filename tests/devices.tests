@@ -245,6 +245,18 @@ test "whatever happens, a clean position is right and every device catches up" (
   world.expect_to_catch_up()
 }
 
+test "whatever happens, reading a device that hasn't changed does nothing" (steps: List<Step>) {
+  var world = World.new()
+  for step in steps {
+    world.take_step(step)
+    before = [world.statuses(0), world.statuses(1)]
+    for device in world.devices { world.array.record_reading(device.mirror, 0, device.cells) }
+    expect world.array.items == world.expected and [world.statuses(0), world.statuses(1)] == before
+  }
+
+  world.expect_to_catch_up()
+}
+
 test "a link that keeps its order needs nothing resent" (rounds: List<(List<Value>, Bool)>) {
   var world = World.new()
   for (frame, is_keeping_up) in rounds {

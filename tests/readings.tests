@@ -34,7 +34,7 @@ test "reading a blank device doesn't wipe the array" {
   nines = List.filled(32, 9)
   var (array, desk, screen) = mirrored(nines)
   if each(true, false) { array.mark_all_dirty(desk) } else { desk = array.add_mirror(wire) }
-  array.write_from(desk, 0, zeros)
+  array.record_reading(desk, 0, zeros)
   expect array.items == nines and array.is_up_to_date(screen)
   expect summary(array.plan(desk)) == "0:{nines[..16]} 16:{nines[16..]} costs 40"
 }
@@ -44,7 +44,7 @@ test "writes whose transfers failed are sent again, whatever the device holds" {
   array.set(3, 7)
   array.set(30, 9)
   for transfer in array.plan(desk).transfers { array.report_failure(transfer.ticket) }
-  array.write_from(desk, 0, zeros_with([(3, 99)]))
+  array.record_reading(desk, 0, zeros_with([(3, 99)]))
   expect array.items == zeros_with([(3, 7), (30, 9)])
   expect summary(array.plan(desk)) == "3:[7] 30:[9] costs 10"
 }
@@ -54,7 +54,7 @@ test "a reading skips what's under way and what a budget left, and takes the res
   array.set(3, 7)
   array.set(30, 9)
   expect summary(array.plan(desk, budget: 5)) == "3:[7] costs 5"
-  array.write_from(desk, 0, zeros_with([(10, 5)]))
+  array.record_reading(desk, 0, zeros_with([(10, 5)]))
   expect array.status(desk, 3) == :under_way
   expect array.status(desk, 10) == :clean
   expect array.status(desk, 30) == :dirty
@@ -81,7 +81,7 @@ test "a second desk follows the first one's fader" {
     }
 
     if keeps_moving { desks[0].faders[3] = tick } else if tick == 1 { desks[0].faders[3] = 5 }
-    for desk in desks { array.write_from(desk.mirror, 0, desk.faders) }
+    for desk in desks { array.record_reading(desk.mirror, 0, desk.faders) }
     for edit desk in desks {
       desk.inbound = array.plan(desk.mirror).transfers
       desk.transfers_sent += desk.inbound.size
@@ -104,7 +104,7 @@ test "the echoes of two quick writes cause no more transfers" {
   newer = send(edit array, desk)
   for transfer in [older, newer] {
     if not is_echo_first { array.acknowledge(transfer.ticket) }
-    array.write_from(desk, transfer.start, transfer.values)
+    array.record_reading(desk, transfer.start, transfer.values)
     expect array.items[3] == 8
     if is_echo_first { array.acknowledge(transfer.ticket) }
     expect array.plan(desk).transfers.is_empty()
@@ -118,7 +118,51 @@ test "a NaN that's echoed is sent once" {
   desk = array.add_mirror(wire, is_up_to_date: true)
   array.set(0, 0.0 / 0.0)
   transfer = send(edit array, desk)
-  array.write_from(desk, transfer.start, transfer.values)
+  array.record_reading(desk, transfer.start, transfer.values)
   array.acknowledge(transfer.ticket)
   expect array.is_up_to_date(desk) and array.plan(desk).transfers.is_empty()
 }
+
+// There are few of each, so that writes often meet, and plans bridge the gaps between them.
+type Position = Int where 0 <= it < 6
+type Level = low | high | nan
+
+// In each tick, some positions are set and planned, and the oldest transfer may then arrive.
+test "whatever is written, a device that echoes it ends up with that" (
+  ticks: List<(List<(Position, Level)>, Bool)>,
+) {
+  var written = List.filled(6, 0.0), cells = copy written, inbound = Deque<Transfer<F64>>()
+  var array = DirtyArray.new(written)
+  desk = array.add_mirror(wire, is_up_to_date: true)
+  for (writes, does_arrive) in ticks {
+    for (position, level) in writes {
+      written[position] = [0.0, 1.0, 0.0 / 0.0][Int(level)]
+      array.set(position, written[position])
+    }
+
+    for transfer in array.plan(desk).transfers { inbound.push_back(transfer) }
+    if does_arrive and inbound.pop_front() is some(sent) { echo(edit array, edit cells, sent) }
+    expect bits(array.items) == bits(written)
+  }
+
+  // A NaN in a bridged gap counts as a change, and is sent again. Each such transfer is two
+  // positions shorter than the last, so three more plans see the end of them.
+  for round in 0..=3 {
+    while inbound.pop_front() is some(sent) { echo(edit array, edit cells, sent) }
+    if round < 3 {
+      for transfer in array.plan(desk).transfers { inbound.push_back(transfer) }
+    }
+  }
+
+  expect array.is_up_to_date(desk)
+  expect bits(array.items) == bits(written) and bits(cells) == bits(written)
+}
+
+// The transfer lands, and the device echoes it before it's acknowledged.
+fn echo(edit array: DirtyArray<F64>, edit cells: [F64], transfer: Transfer<F64>) {
+  for offset, value in transfer.values { cells[transfer.start + offset] = value }
+  array.record_reading(transfer.ticket.mirror, transfer.start, transfer.values)
+  array.acknowledge(transfer.ticket)
+}
+
+fn bits(values: [F64]) -> List<u64> { values.map(value => value.bits()) }
