@@ -183,8 +183,10 @@ pub fn DirtyArray.write(edit self, start: Int, values: [T]) fails Problem {
   for offset, value in values { @set(start + offset, value) }
 }
 
-// Writes values that this mirror's device holds now. It's an ordinary write for every other mirror,
-// and leaves none of these positions dirty for this one.
+// Writes a change that this mirror's device has made, or adopts what it holds. It's an ordinary
+// write for every other mirror, and leaves none of these positions dirty for this one. So it
+// replaces any write that the device hasn't received. Polled values and echoes go to
+// `record_reading` instead.
 //
 // A transfer that's still under way may land on them with older values. If so, they become dirty
 // when it's reported on, so report on what has already arrived before you call this.
@@ -243,7 +245,11 @@ pub fn DirtyArray.write_from(edit self, mirror: MirrorId, start: Int, values: [T
 }
 
 // Takes in values that this mirror's device holds now, such as those that it was polled for or has
-// echoed.
+// echoed. Each is written from the mirror, unless its position is dirty or under way there. Those
+// are skipped, since the device may just not have caught up.
+//
+// What a transfer has left at a clean position looks like a change, so report on what has already
+// arrived before you poll.
 pub fn DirtyArray.record_reading(edit self, mirror: MirrorId, start: Int, values: [T])
     fails Problem {
   spec before = old self
@@ -259,7 +265,14 @@ pub fn DirtyArray.record_reading(edit self, mirror: MirrorId, start: Int, values
       and @is_clean(mirror, position) == before.is_clean(mirror, position)
   }
 
-  @write_from(mirror, start, values)
+  if not @mirrors.has(mirror) { fail :unknown_mirror }
+  if not 0 <= start <= @items.size - values.size { fail :out_of_range }
+  for offset, value in values {
+    position = start + offset
+    if @items[position] != value and @status(mirror, position) == :clean {
+      @write_from(mirror, position, values[offset..offset + 1])
+    }
+  }
 }
 
 // Returns the `cost` that a plan with no budget would have now, without putting anything under way.

@@ -17,6 +17,7 @@ fn expect_to_refuse(edit array: DirtyArray<Int>, ticket: Ticket) {
   expect array.acknowledge(ticket) fails :unknown_mirror
   expect array.report_failure(ticket) fails :unknown_mirror
   expect array.write_from(ticket.mirror, 0, [1]) fails :unknown_mirror
+  expect array.record_reading(ticket.mirror, 0, [1]) fails :unknown_mirror
   expect array.price(ticket.mirror) fails :unknown_mirror
   expect array.plan(ticket.mirror) fails :unknown_mirror
   expect array.plan(ticket.mirror, budget: 99) fails :unknown_mirror

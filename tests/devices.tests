@@ -16,6 +16,7 @@ type Step =
   | write(Position, List<Value>)
   | change(Which, Position, List<Value>)
   | read_back(Which)
+  | change_and_poll(Which, Position, List<Value>)
   | plan(Which)
   | plan_within(Which, Budget)
   | deliver(Which, u8)
@@ -81,6 +82,21 @@ fn World.change(edit self, which: Which, start: Position, values: [Int]) {
     @expected[position] = value
     device.cells[position] = value
     device.sent_meanwhile[position].clear()
+  }
+
+  expect [@statuses(0), @statuses(1)] == wanted
+}
+
+// The device changes by itself, and the whole of it is then passed as a reading.
+fn World.change_and_poll(edit self, which: Which, start: Position, values: [Int]) {
+  var wanted = [@statuses(0), @statuses(1)]
+  edit device = @devices[which]
+  for offset, value in values { device.cells[start + offset] = value }
+  @array.record_reading(device.mirror, 0, device.cells)
+  for position, value in device.cells {
+    if wanted[which][position] is :dirty | :under_way { continue }
+    if @expected[position] != value { wanted[1 - which][position] = :dirty }
+    @expected[position] = value
   }
 
   expect [@statuses(0), @statuses(1)] == wanted
@@ -197,6 +213,8 @@ fn World.take_step(edit self, step: Step) {
     :change(which, start, values) =>
       @change(which, start, values.first_items(size - start).map(value => Int(value)))
     :read_back(which) => @change(which, 0, @devices[which].cells)
+    :change_and_poll(which, start, values) =>
+      @change_and_poll(which, start, values.first_items(size - start).map(value => Int(value)))
     :plan(which) => @plan(which)
     :plan_within(which, budget) => @plan_within(which, budget)
     :deliver(which, pick) => @arrive(which, pick, true)
@@ -302,7 +320,12 @@ test "three overlapping transfers can end in any order and any way" {
 test "a device can change before, between or after two overlapping transfers" {
   var world = World.new()
   moment = each(0..=4)
-  change: Step = each(:change(1, 1, [0]), :change(1, 0, [2, 1, 2]), :read_back(1))
+  change: Step = each(
+    :change(1, 1, [0]),
+    :change(1, 0, [2, 1, 2]),
+    :read_back(1),
+    :change_and_poll(1, 0, [0, 2, 0]),
+  )
   for turn in 0..=4 {
     if turn == moment { world.take_step(change) }
     if turn < 2 {

@@ -123,6 +123,70 @@ test "a NaN that's echoed is sent once" {
   expect array.is_up_to_date(desk) and array.plan(desk).transfers.is_empty()
 }
 
+test "a change in a bridged gap is taken, and sent back once the transfer is acknowledged" {
+  var (array, desk, _) = mirrored()
+  array.set(3, 7)
+  array.set(6, 9)
+  transfer = send(edit array, desk)
+  expect transfer.start == 3 and transfer.values == [7, 0, 0, 9]
+  array.record_reading(desk, 3, [0, 2, 0, 0])
+  expect array.items[3..7] == [7, 2, 0, 9]
+  array.acknowledge(transfer.ticket)
+  for position in 0..32 {
+    expect array.status(desk, position) == if position == 4 { :dirty } else { :clean }
+  }
+
+  array.record_reading(desk, 4, [2])
+  expect summary(array.plan(desk)) == "4:[2] costs 5"
+}
+
+test "a reading is refused for an unknown mirror first, and then if it doesn't fit" {
+  var (array, desk, screen) = mirrored()
+  expect array.record_reading(desk, 31, [1, 2]) fails :out_of_range
+  outside = each(-1, Int.min_value(), Int.max_value())
+  expect array.record_reading(desk, outside, [1]) fails :out_of_range
+  expect array.record_reading(desk, 33, []) fails :out_of_range
+  array.record_reading(desk, 32, [])
+  array.remove_mirror(desk)
+  expect array.record_reading(desk, 40, [1]) fails :unknown_mirror
+  expect array.record_reading(desk, 0, []) fails :unknown_mirror
+  expect array.items == zeros and array.is_up_to_date(screen)
+}
+
+test "a NaN at a clean position counts as a change, and -0.0 for 0.0 doesn't" {
+  var array = DirtyArray<F64>.new([0.0 / 0.0, 0.0])
+  desk = array.add_mirror(wire, is_up_to_date: true)
+  screen = array.add_mirror(wire, is_up_to_date: true)
+  array.record_reading(desk, 0, [0.0 / 0.0, -0.0])
+  expect array.is_up_to_date(desk) and array.items[1].bits() == 0
+  expect array.status(screen, 0) == :dirty and array.status(screen, 1) == :clean
+}
+
+test "a device's change at a position that's under way is unseen until a later reading" {
+  var (array, desk, _) = mirrored()
+  array.set(3, 7)
+  transfer = send(edit array, desk)
+  array.record_reading(desk, 3, [5])  // The 7 has landed, and the fader has moved since.
+  array.acknowledge(transfer.ticket)
+  expect array.items[3] == 7 and array.is_up_to_date(desk)
+  array.record_reading(desk, 3, [5])
+  expect array.items[3] == 5 and array.is_up_to_date(desk)
+}
+
+test "what an overtaken transfer left is taken for a change, unless it's reported on first" {
+  is_report_first = each(true, false)
+  var (array, desk, _) = mirrored()
+  array.set(3, 7)
+  older = send(edit array, desk)
+  array.set(3, 8)
+  array.acknowledge(send(edit array, desk).ticket)
+  if is_report_first { array.acknowledge(older.ticket) }
+  array.record_reading(desk, 3, [7])
+  if not is_report_first { array.acknowledge(older.ticket) }
+  expect summary(array.plan(desk))
+    == if is_report_first { "3:[8] costs 5" } else { "3:[7] costs 5" }
+}
+
 // There are few of each, so that writes often meet, and plans bridge the gaps between them.
 type Position = Int where 0 <= it < 6
 type Level = low | high | nan
