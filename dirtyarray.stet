@@ -254,6 +254,15 @@ pub fn DirtyArray.record_reading(edit self, mirror: MirrorId, start: Int, values
     fails Problem {
   spec before = old self
 
+  claim never panics except [ledger.number_after]
+  claim if not before.mirrors.has(mirror) {
+    fails :unknown_mirror
+  } else if 0 <= start <= before.items.size - values.size {
+    succeeds
+  } else {
+    fails :out_of_range
+  }
+
   // A value that's still owed to the device isn't replaced or canceled, for any mirror.
   claim every position in 0..@items.size {
     before.is_clean(mirror, position) or @is_unchanged_at(position, before)
@@ -265,9 +274,21 @@ pub fn DirtyArray.record_reading(edit self, mirror: MirrorId, start: Int, values
       and @is_clean(mirror, position) == before.is_clean(mirror, position)
   }
 
+  claim if succeeds { @has_read(mirror, start, values, before) }
+  claim @has_same_tickets(before)
+
+  // Reading the whole of a device that's up to date is an ordinary write for every other mirror.
+  claim if succeeds and (every position in 0..@items.size { before.is_clean(mirror, position) }) {
+    @has_stored(start, values, before) and every other: MirrorId {
+      other == mirror or @owes_changes_to(other, start, values, before)
+    }
+  }
+
   if not @mirrors.has(mirror) { fail :unknown_mirror }
   if not 0 <= start <= @items.size - values.size { fail :out_of_range }
   for offset, value in values {
+    invariant @has_read(mirror, start, values[..offset], before) and @has_same_tickets(before)
+
     position = start + offset
     if @items[position] != value and @status(mirror, position) == :clean {
       @write_from(mirror, position, values[offset..offset + 1])
@@ -677,6 +698,41 @@ spec fn DirtyArray.would_change(self, position: Int, start: Int, values: [T]) ->
   0 <= position < @items.size
     and 0 <= position - start < values.size
     and @items[position] != values[position - start]
+}
+
+// Each value that differs at a clean position is stored, and dirty for every other mirror. It stays
+// clean for this one, and outdates every transfer so far. Nothing changes at the other positions.
+spec fn DirtyArray.has_read(
+  self,
+  mirror: MirrorId,
+  start: Int,
+  values: [T],
+  before: DirtyArray<T>,
+) -> Bool {
+  @items.size == before.items.size and every position, item in @items {
+    if before.is_clean(mirror, position) and before.would_change(position, start, values) {
+      identical(item, values[position - start])
+        and @is_clean(mirror, position)
+        and @carrier_of(mirror, position) is some(carrier)
+        and not before.has_issued(carrier)
+        and every other: MirrorId {
+          if other != mirror and @mirrors.has(other) {
+            @is_dirty(other, position)
+              and @carrier_of(other, position) == before.carrier_of(other, position)
+          }
+        }
+    } else {
+      @is_unchanged_at(position, before)
+    }
+  }
+}
+
+// No transfer has been put under way or ended, and no ticket can be issued again.
+spec fn DirtyArray.has_same_tickets(self, before: DirtyArray<T>) -> Bool {
+  every ticket: Ticket {
+    @range_of(ticket) == before.range_of(ticket)
+      and if before.has_issued(ticket) { @has_issued(ticket) }
+  }
 }
 
 // The position has the same item, and is dirty or waits for the same transfer for every mirror.

@@ -9,6 +9,7 @@ pub type Step =
   | set(position: Int, value: Int)
   | write(start: Int, values: List<Int>)
   | change_itself(start: Int, values: List<Int>)
+  | be_read(start: Int, values: List<Int>)
   | plan(budget: i128?)
   | deliver(which: Int)
   | garble(which: Int, garbage: Int)
@@ -20,6 +21,7 @@ pub type Step =
 pub type OtherStep =
   | add(costs: Costs, is_up_to_date: Bool)
   | write_from(MirrorId, start: Int, values: List<Int>)
+  | record_reading(MirrorId, start: Int, values: List<Int>)
   | plan(MirrorId, budget: i128?)
   | acknowledge(Ticket)
   | report_failure(Ticket)
@@ -120,6 +122,7 @@ fn take_step(edit array: DirtyArray<Int>, edit device: Device, step: Step) {
     :set(position, value) => set(edit array, device, position, value)
     :write(start, values) => write(edit array, device, start, values)
     :change_itself(start, values) => change_itself(edit array, edit device, start, values)
+    :be_read(start, values) => be_read(edit array, edit device, start, values)
     :plan(budget) => plan(edit array, edit device, budget)
     :deliver(which) => arrive(array, edit device, which, none)
     :garble(which, garbage) => arrive(array, edit device, which, garbage)
@@ -150,6 +153,25 @@ fn change_itself(edit array: DirtyArray<Int>, edit device: Device, start: Int, v
 
   array.write_from(device.mirror, start, values)
   if values.get(device.position - start) is some(value) { device.held = value }
+}
+
+// The device can be read at any time. If it gives a new value, it has just changed by itself. That
+// isn't covered while the position is under way, since the array may then never hear of it.
+fn be_read(edit array: DirtyArray<Int>, edit device: Device, start: Int, values: [Int]) {
+  spec before = old array
+
+  proved require is_tracked(array, device)
+  claim is_tracked(array, device) and device.is_same_as(old device)
+
+  // If it hasn't changed, and all that has reached it has been reported on, nothing changes.
+  claim if values.get(device.position - start) == old device.held
+      and (every ticket, _ in device.arrived { not before.is_under_way(ticket) }) {
+    array.is_unchanged_at(device.position, before)
+  }
+
+  is_under_way = array.status(device.mirror, device.position) == :under_way
+  array.record_reading(device.mirror, start, values)
+  if not is_under_way and values.get(device.position - start) is some(value) { device.held = value }
 }
 
 fn plan(edit array: DirtyArray<Int>, edit device: Device, budget: i128?) {
@@ -210,6 +232,9 @@ fn change_other(edit array: DirtyArray<Int>, device: Device, change: OtherStep) 
     :add(costs, is_up_to_date) => _ = array.add_mirror(costs, is_up_to_date)
     :write_from(other, start, values) => if other != device.mirror {
       array.write_from(other, start, values)
+    }
+    :record_reading(other, start, values) => if other != device.mirror {
+      array.record_reading(other, start, values)
     }
     :plan(other, budget) => if other != device.mirror { _ = array.plan(other, budget) }
     :acknowledge(ticket) => if ticket.mirror != device.mirror { array.acknowledge(ticket) }
@@ -307,6 +332,7 @@ pub type Call =
   | set(position: Int, value: Int)
   | write(start: Int, values: List<Int>)
   | write_from(MirrorId, start: Int, values: List<Int>)
+  | record_reading(MirrorId, start: Int, values: List<Int>)
   | plan(MirrorId, budget: i128?)
   | acknowledge(Ticket)
   | report_failure(Ticket)
@@ -414,6 +440,7 @@ fn make_call(edit array: DirtyArray<Int>, mirror: MirrorId, position: Size, call
         or not start <= position < i128(start) + values.size {
       array.write_from(source, start, values)
     }
+    :record_reading(source, start, values) => array.record_reading(source, start, values)
     :plan(other, budget) => if other != mirror { _ = array.plan(other, budget) }
     :acknowledge(ticket) => array.acknowledge(ticket)
     :report_failure(ticket) => array.report_failure(ticket)
