@@ -37,6 +37,14 @@ fn read_back(edit frame: DirtyArray<u32>, mirror: MirrorId, length: Int) -> Dura
   Clock.monotonic() - started
 }
 
+// Passes this value for every pixel as the mirror's reading, and returns how long that took.
+fn poll(edit frame: DirtyArray<u32>, mirror: MirrorId, value: u32) -> Duration {
+  pixels = List.filled(pixel_count, value)
+  started = Clock.monotonic()
+  frame.record_reading(mirror, 0, pixels)
+  Clock.monotonic() - started
+}
+
 fn main() {
   var frame = DirtyArray.new(List.filled(pixel_count, u32(0))), rng = random.new(1)
   mirror = frame.add_mirror(costs)
@@ -61,4 +69,9 @@ fn main() {
       "every pixel, read back {length} at a time: {read_back(edit frame, mirror, length)}"
     )
   }
+
+  Console.print("every pixel polled, and changed: {poll(edit frame, mirror, 7)}")
+  Console.print("every pixel polled, and unchanged: {poll(edit frame, mirror, 7)}")
+  frame.mark_all_dirty(mirror)
+  Console.print("every pixel polled, and skipped: {poll(edit frame, mirror, 8)}")
 }

@@ -59,9 +59,39 @@ fn read_back(length: Int) {
   }
 }
 
+// Polls a whole device, all at once or in small parts. Of each 16 positions, the first is under way
+// in a transfer of its own, the second is dirty, and the device has changed the rest.
+fn poll(length: Int) {
+  var frame = DirtyArray.new(List.filled(size, u8(0))), device = List.filled(size, u8(0))
+  costs = Costs { per_transfer: 6, per_item: 1, max_length: 1024 }
+  source = frame.add_mirror(costs, is_up_to_date: true)
+  other = frame.add_mirror(costs, is_up_to_date: true)
+  for position in 0..size by 16 { frame.set(position, 1) }
+  plan = frame.plan(source)
+  for position in 1..size by 16 { frame.set(position, 2) }
+  part = List.filled(length, u8(3))
+  started = Clock.monotonic()
+  for start in 0..size by length {
+    frame.record_reading(source, start, part)
+    if Clock.monotonic() - started > 10s { panic("a reading only pays for its own values") }
+  }
+
+  if frame.items != List.filled_by(size, position => u8(min(position % 16 + 1, 3))) {
+    panic("just the clean positions are taken")
+  }
+
+  for transfer in plan.transfers { frame.acknowledge(transfer.ticket) }
+  if frame.price(source) != size / 16 * (6 + 1) { panic("just what was dirty is still owed") }
+  if not catches_up(edit frame, other, edit device, size / 1024 * 6 + size) {
+    panic("the other device gets the whole frame")
+  }
+}
+
 fn main() {
   read_back(length: size)
   read_back(length: 16)
+  poll(length: size)
+  poll(length: 16)
 
   // That's 2,025 plans, whose costs add up to 33,501,600.
   send_in_parts(budget: 16_544, transfers: 4, length: 1024)
