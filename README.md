@@ -41,7 +41,8 @@ demo/main.stet is a longer example, with two mirrors, a write during a transfer 
 | `DirtyArray.new(items)` | Makes an array of a fixed size, of any type that has `==`. Read it as `array.items`. |
 | `add_mirror(costs)` | Adds a mirror that needs everything, or nothing with `is_up_to_date: true`. |
 | `set(position, value)`, `write(start, values)` | Stores the values that differ, and dirties their positions for every mirror. |
-| `write_from(mirror, start, values)` | Writes values that this mirror's device holds now. It's an ordinary write for the other mirrors, and leaves none of the positions dirty for this one. |
+| `record_reading(mirror, start, values)` | Takes values that this mirror's device was polled for, or has echoed. It skips each position that's dirty or under way for the mirror, and writes the rest from it. |
+| `write_from(mirror, start, values)` | Writes a change that you know this mirror's device made, or adopts what it holds. It's an ordinary write for the other mirrors, and leaves none of the positions dirty for this one. |
 | `plan(mirror)` | Returns the cheapest `transfers` and their `cost`, and puts the dirty positions under way. Each transfer has a `start`, its own copy of the `values`, and a `ticket`. |
 | `plan(mirror, budget)` | The same, for as many dirty positions as the budget can pay for. The plan's `left` says how many stay dirty, which is 0 without a budget. |
 | `price(mirror)` | Returns the `cost` that `plan(mirror)` would return now, which is 0 if nothing is dirty. It changes nothing. |
@@ -91,9 +92,50 @@ It prints `0: [1, 1, 1, 1]`, `4: [2, 2]` and `30: [9]`, so the busy start doesn'
 - **A budget that's too small** is refused with `:budget_too_small`. That's one below 0, or below
   `per_transfer + per_item` while anything is dirty.
 
+## Reading a device back
+Pass polled values and echoes to `record_reading`. A reading only means that the device holds those
+values now. In each tick, report on what has arrived, then read the device, and then plan.
+
+```stet
+fn main() {
+  var row = DirtyArray.new(List.filled(8, u8(0)))
+  costs = Costs { per_transfer: 4, per_item: 1, max_length: 16 }
+  desk = row.add_mirror(costs, is_up_to_date: true)
+  row.set(1, 7)
+
+  // The desk hasn't been sent the 7 yet, and someone has moved its last fader to 5.
+  row.record_reading(desk, 0, [0, 0, 0, 0, 0, 0, 0, 5])
+  Console.print("{row.items.map(byte => Int(byte))}")
+  for transfer in row.plan(desk).transfers {
+    was_sent = send(transfer.start, transfer.values)
+    if was_sent { row.acknowledge(transfer.ticket) } else { row.report_failure(transfer.ticket) }
+  }
+}
+```
+It prints `[0, 7, 0, 0, 0, 0, 0, 5]` and `1: [7]`, so your write and the fader's move are both kept.
+- **A position that's dirty or under way for that mirror is skipped.** Nothing changes there, for any
+  mirror, whatever the value. When a device restarts, call `mark_all_dirty` before you read it.
+- **At a clean position, it acts just as `write_from` does.** A value that differs is stored, and owed
+  to the other mirrors. It's refused in the same way too, issues no ticket, and moves no resume point.
+- **An echo** can be passed just before you acknowledge its transfer, or just after.
+
+Nobody can tell from a value whether the device changed it or just hasn't caught up, so there are
+limits:
+- A device's own change at a skipped position is overwritten, or unseen until a later reading, even if
+  its mirror is called up to date meanwhile.
+- What a transfer left in a bridged gap can be taken for a change, if you read before reporting on it.
+  So can what it left over a later `write_from`, or over a newer transfer that overtook it, and the
+  newer value is then lost. If your link can reorder transfers, report before you pass an echo.
+- A NaN at a clean position counts as a change, so each such reading owes it to the other mirrors.
+
+**Don't pass polled values or echoes to `write_from`,** which takes every value for a change. A blank
+device then wipes the array. A write of yours is lost in silence if its transfer failed or a budget
+left it. A second device undoes the first one's moves. And if a device echoes two quick writes or a NaN
+before you acknowledge them, it's sent them for ever.
+
 ## Taking a change from a device
-If a device changes by itself, as when someone moves a fader, write the values as coming from its
-mirror. The other mirrors get them, and it isn't sent them back.
+If you know that a device has changed by itself, as when it tells you that a fader has moved, write
+the values as coming from its mirror. The other mirrors get them, and it isn't sent them back.
 
 ```stet
 fn main() {
@@ -107,15 +149,14 @@ fn main() {
 ```
 It prints `desk 0, screen 6`, since only the screen is owed a transfer.
 - **The device's values win.** None of the positions stays dirty for it, even one that was waiting for
-  a plan. So reading a whole device back needs no transfers to it. The call issues no ticket, and
+  a plan. So adopting all that a device holds needs no transfers to it. The call issues no ticket, and
   moves no resume point.
 - **A transfer that's under way to it can undo its change.** The array can't tell which came first. So
   when you report on that transfer, the positions where it may have put an older value become dirty,
-  and the device is sent its own values there. If the device only echoes what the transfer carries, and
-  nothing was written there meanwhile, an acknowledgment dirties nothing.
-- **In each tick, report on what has arrived, then read the device, and then plan.** Its latest
-  values then clear what the reports dirtied, and a fader that keeps moving causes no transfers. That
-  needs its value in every tick, even one in which it didn't move.
+  and the device is sent its own values there. The same goes for a change that a reading took.
+- **In each tick, report on what has arrived, then write the device's changes, and then plan.** Its
+  latest values then clear what the reports dirtied, so a fader that moves in every tick causes no
+  transfers.
 - **An unknown mirror** is refused with `:unknown_mirror`, whatever the start.
 
 ## What you have to do
@@ -126,8 +167,8 @@ It prints `desk 0, screen 6`, since only the screen is owed a transfer.
   has, wait for one plan to end before you make the next. If it keeps their order, you can report in
   any order, though that may cause a resend. One plan's transfers never overlap, so their order
   doesn't matter.
-- **Give `write_from` only what the device holds now.** If a transfer has reached those positions since
-  the device was read, and you've reported on it, drop the reading or use `write`.
+- **Give `record_reading` and `write_from` only what the device holds now.** If a transfer has reached
+  those positions since the device gave the values, and you've reported on it, drop them or use `write`.
 
 ## An array can't be copied
 A copy wouldn't know what its mirrors were sent afterward, so a program that copies an array, or
@@ -156,8 +197,9 @@ A plan with a budget scans the bits from its resume point until the budget runs 
 it takes time in proportion to what the budget could pay for, however much is dirty. The whole frame
 took 0.2 s in 2,025 plans, and about as long in 129,600. With one pixel in each plan, it took 1.2 s.
 
-`write_from` takes time in proportion to its values, as a write does. Reading the whole frame back
-with three mirrors took 60 ms in one call, and 0.2 s with one pixel in each.
+`write_from` and `record_reading` take time in proportion to their values, as a write does. With three
+mirrors, `write_from` took 60 ms for the whole frame in one call, and 0.2 s with one pixel in each. A
+reading of the whole frame took 7 ms if nothing had changed, and 0.4 s if every pixel had.
 
 ## What's proved
 - A plan's transfers carry the present value of every position that it takes, which without a budget
@@ -169,9 +211,9 @@ with three mirrors took 60 ms in one call, and 0.2 s with one pixel in each.
   ranges within the budget would cover the next position too. It takes something if anything is dirty.
 - What a plan doesn't take stays dirty, and `left` is exactly how many that is. The resume point starts
   at 0, a plan moves it as described above, and no other call does.
-- A dirty position stays dirty until a plan takes it or it's written from that mirror. In an array of
-  n items, fewer than n plans pass it over, and they send no position twice between them, whatever
-  other calls are made (`wait_through` in proved.stet).
+- A dirty position stays dirty until a plan takes it or `write_from` has it from that mirror. In an
+  array of n items, fewer than n plans pass it over, and they send no position twice between them,
+  whatever other calls are made, readings included (`wait_through` in proved.stet).
 - A price is exactly the cost of the ordinary plan that would be made next (`price_then_plan` in
   proved.stet), and is 0 if nothing is dirty. A plan whose budget meets it has that cost too, and
   leaves nothing. Asking for it can't change the array, which is only lent for reading.
@@ -185,9 +227,17 @@ with three mirrors took 60 ms in one call, and 0.2 s with one pixel in each.
 - `write_from` stores what `write` would, and dirties the same positions for every other mirror. For
   the mirror that the values came from, the positions written stop being dirty, and the call dirties
   nothing, though a later report can. It puts no transfer under way, and ends none.
+- A reading changes nothing, for any mirror, at a position that's dirty or under way for its own, or
+  whose value is equal. It stores each other value, and dirties that position for every other mirror.
+  It changes no position's status for its own mirror, puts no transfer under way, and ends none. So
+  reading the whole of a device that's up to date stores what `write` would, and owes the differences
+  to every other mirror.
+- If a device hasn't changed by itself, and you've reported on all that has reached it, reading it
+  changes no item and no status (`be_read` in proved.stet). That's for integers, so NaNs are left out.
 - An acknowledgment cleans the positions that were waiting for that transfer. It never cleans a dirty
   one, so a write made after planning stays dirty. It only dirties one that a later transfer had
-  already brought, or that was written from that mirror after the transfer was planned.
+  already brought, or that `write_from` or a reading took from that mirror after the transfer was
+  planned.
 - A failure dirties the transfer's range, apart from what's waiting for a later transfer, and nothing
   outside it.
 - `is_up_to_date` is true exactly when nothing is dirty and nothing is under way, and
@@ -200,23 +250,24 @@ with three mirrors took 60 ms in one call, and 0.2 s with one pixel in each.
   is true. It holds the value at each clean position whenever you've reported on all that has reached
   it. That's so after any sequence of calls, with any mix of plans, transfers that arrive in any
   order or garble their range, and reports that come late (`mirror_through` in proved.stet). It covers
-  a device that changes by itself too, within the limits below.
+  readings at any time, and a device that changes by itself, within the limits below.
 - From any state, a mirror is up to date once you've reported on what's under way, made one more plan
   without a budget and acknowledged its transfers in turn, with no write meanwhile (`catch_up` in
   proved.stet).
 - Every call ends, and no index or sum goes out of range. The one panic that's left is a check at
-  run time, that there's a number left for a new mirror, a transfer or a write from a mirror.
+  run time, that there's a number left for a new mirror, a transfer or a change from a mirror.
 
 ## Where the proofs stop
 - The planner's proof is the same for any type of item, and the rest are checked for arrays of Int.
   They assume the claims of Stet's own libraries, and that memory doesn't run out.
 - The proof about a device assumes that only one array sends to it, and that no transfer arrives
-  twice. It also assumes that you call `write_from` at the moment when the device changes by itself,
-  and `mark_all_dirty` at the moment when it loses what it held. A delay before either call isn't
-  covered, and during one a stale device can be called up to date.
-- It's proved that a device and the array agree, but not that they agree on what you wrote. A reading
-  that's passed to `write_from` replaces a write of yours that hasn't reached the device, even if the
-  reading is just the old value, or what a failed transfer garbled. The other mirrors get it too.
+  twice. It also assumes that you call `write_from` or `record_reading` at the moment when the device
+  changes by itself, and `mark_all_dirty` at the moment when it loses what it held. A delay before
+  one of those calls isn't covered, and nor is a change that a reading skips as under way. In those
+  cases a stale device can be called up to date.
+- That proof says that a device and the array agree, but not that they agree on what you wrote.
+  `write_from` replaces a write of yours that hasn't reached the device. A reading can replace one only
+  where the position is clean for the device that's read, even if another mirror is still owed it.
 - It's proved that a mirror's id has a newly drawn stamp, and that an array refuses an id that it
   doesn't have. That two arrays don't draw the same stamp is a matter of chance: about 1 in 2^63 for
   each pair of mirrors. In a test with parameters, Stet makes up the stamps, and they may be equal.
@@ -228,17 +279,21 @@ with three mirrors took 60 ms in one call, and 0.2 s with one pixel in each.
   and test/misuse.sh tries it.
 - That nothing is resent over a link that's reliable and in order, if the reports are in order too,
   however many plans are under way, so long as the device doesn't change by itself.
-- That a fader causes no transfers if its value goes to `write_from` in every tick, after the reports
-  and before the plan. If you skip ticks, it can be sent its own values for as long as it moves.
+- That a fader causes no transfers to its desk if each tick's move goes to `write_from`, after the
+  reports and before the plan. If it rests in some ticks, it can be sent its own values for as long as
+  it moves.
+- That with two desks that are both read in each tick, the second follows the first one's fader.
+- That over a link that's reliable and in order, the sending ends if a device echoes each transfer
+  before it's acknowledged, NaNs included.
 - That a long run is cut with its remainder last.
 - That where covers tie in cost, items and transfers, a plan with a budget picks the same one as an
   ordinary plan.
 - That at most n / k plans pass a position over. What's proved is the looser limit, of fewer than n.
-- That the numbers last until an array has had 2^56 mirrors, or a mirror about as many transfers and
-  calls of `write_from`.
+- That the numbers last until an array has had 2^56 mirrors, or a mirror about as many transfers,
+  calls of `write_from` and values changed by readings.
 - Items other than integers, with texts and floats.
 - That another program can be released with the package, for the two that test/user.sh tries.
 
 The times and sizes above were measured by hand. test/large.stet checks the plans for a 4K frame. Of
-their time, it only checks that sending the frame in small plans, or reading it back, takes less than
-10 s.
+their time, it only checks that sending the frame in small plans, adopting it or polling it takes less
+than 10 s.

@@ -19,7 +19,11 @@ example() { awk -v n="$1" '/^```/ { fences += 1; next } fences == 2 * n - 1' "$p
 stet run src/main.stet > printed.txt
 printf '0: [1, 1, 1, 1]\n4: [2, 2]\n30: [9]\n' | diff - printed.txt
 
-{ example 1 | grep '^import'; example 3; } > src/main.stet
+{ example 1 | sed '/^fn main/,$d'; example 3; } > src/main.stet
+stet run src/main.stet > printed.txt
+printf '[0, 7, 0, 0, 0, 0, 0, 5]\n1: [7]\n' | diff - printed.txt
+
+{ example 1 | grep '^import'; example 4; } > src/main.stet
 stet run src/main.stet > printed.txt
 echo 'desk 0, screen 6' | diff - printed.txt
 

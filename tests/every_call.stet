@@ -42,6 +42,12 @@ fn take_from(edit board: DirtyArray<Cell>, mirror: MirrorId, cell: Cell) {
   board.write_from(mirror, 0, [cell])
 }
 
+fn poll(edit board: DirtyArray<Cell>, mirror: MirrorId, cell: Cell) {
+  claim if (old board).is_dirty(mirror, 0) { board.is_dirty(mirror, 0) }
+
+  board.record_reading(mirror, 0, [cell])
+}
+
 fn main() {
   var board = DirtyArray.new(List.filled(8, Cell { label: "", brightness: 0.0 }))
   sign = board.add_mirror(Costs { per_transfer: 2, per_item: 1, max_length: 4 })
@@ -50,6 +56,7 @@ fn main() {
   _ = price_after_sending(edit board, sign)
   for ticket in board.tickets_under_way(sign) { settle(edit board, ticket, false) }
   board.mark_all_dirty(sign)
+  poll(edit board, sign, Cell { label: "", brightness: 0.0 })
   price = board.price(sign)
   part = send_some(edit board, sign, 5)
   for transfer in part.transfers { settle(edit board, transfer.ticket, true) }
