@@ -1,16 +1,7 @@
-const costs = Costs { per_transfer: 3, per_item: 1, max_length: 4 }
-const wire = Costs { per_transfer: 4, per_item: 1, max_length: 16 }
+import ./tests/helpers { mirrored, summary, wire }
 
-// Returns an array of zeros, and a mirror that's up to date.
-fn mirrored(size: Size, link: Costs = costs) -> (DirtyArray<Int>, MirrorId) {
-  var array = DirtyArray.new(List.filled(size, 0))
-  mirror = array.add_mirror(link, is_up_to_date: true)
-  (array, mirror)
-}
-
-fn contents(plan: Plan<Int>) -> Text {
-  plan.transfers.map(transfer => "{transfer.start}:{transfer.values}").join(" ")
-}
+// Its transfers are so short that a small array needs several.
+const narrow = Costs { per_transfer: 3, per_item: 1, max_length: 4 }
 
 // Every call that takes this ticket, or its mirror, has to be refused.
 fn expect_to_refuse(edit array: DirtyArray<Int>, ticket: Ticket) {
@@ -30,9 +21,9 @@ fn expect_to_refuse(edit array: DirtyArray<Int>, ticket: Ticket) {
 
 test "a new mirror is sent everything" {
   var array = DirtyArray<Int>.new([1, 2, 3, 4, 5])
-  mirror = array.add_mirror(costs)
+  mirror = array.add_mirror(narrow)
   plan = array.plan(mirror)
-  expect contents(plan) == "0:[1, 2, 3, 4] 4:[5]" and plan.cost == 11
+  expect summary(plan) == "0:[1, 2, 3, 4] 4:[5] costs 11, leaves 0"
   for transfer in plan.transfers {
     expect not array.is_up_to_date(mirror)
     array.acknowledge(transfer.ticket)
@@ -43,13 +34,13 @@ test "a new mirror is sent everything" {
 
 test "an empty array is always up to date" {
   var array = DirtyArray<Int>.new([])
-  mirror = array.add_mirror(costs)
+  mirror = array.add_mirror(narrow)
   expect array.is_up_to_date(mirror) and array.plan(mirror).transfers.is_empty()
 }
 
 test "writing an equal value dirties nothing" {
   var array = DirtyArray<Text>.new(["on", "off"])
-  mirror = array.add_mirror(costs, is_up_to_date: true)
+  mirror = array.add_mirror(narrow, is_up_to_date: true)
   array.set(1, "off")
   expect array.is_up_to_date(mirror)
   array.set(1, "on")
@@ -58,7 +49,7 @@ test "writing an equal value dirties nothing" {
 
 test "floats are compared by ==, and a NaN is sent only once for each write" {
   var array = DirtyArray<F64>.new([0.0])
-  mirror = array.add_mirror(costs, is_up_to_date: true)
+  mirror = array.add_mirror(narrow, is_up_to_date: true)
   array.set(0, -0.0)
   expect array.is_up_to_date(mirror) and array.items[0].bits() == 0
   array.set(0, 0.0 / 0.0)
@@ -67,27 +58,27 @@ test "floats are compared by ==, and a NaN is sent only once for each write" {
 }
 
 test "a write made after a transfer was planned stays dirty" {
-  var (array, mirror) = mirrored(4)
+  var (array, mirror) = mirrored(4, narrow)
   array.set(1, 7)
   plan = array.plan(mirror)
   array.set(1, 8)
-  expect contents(plan) == "1:[7]"
+  expect summary(plan) == "1:[7] costs 4, leaves 0"
   array.acknowledge(plan.transfers[0].ticket)
-  expect contents(array.plan(mirror)) == "1:[8]"
+  expect summary(array.plan(mirror)) == "1:[8] costs 4, leaves 0"
 }
 
 test "a failed transfer is planned again, with the latest values" {
-  var (array, mirror) = mirrored(4)
+  var (array, mirror) = mirrored(4, narrow)
   array.set(0, 7)
   array.set(2, 8)
   plan = array.plan(mirror)
   array.set(2, 9)
   array.report_failure(plan.transfers[0].ticket)
-  expect contents(array.plan(mirror)) == "0:[7, 0, 9]"
+  expect summary(array.plan(mirror)) == "0:[7, 0, 9] costs 6, leaves 0"
 }
 
 test "a failed transfer is sent again, even where an older one hasn't been acknowledged yet" {
-  var (array, mirror) = mirrored(7)
+  var (array, mirror) = mirrored(7, narrow)
   array.set(3, 7)
   older = array.plan(mirror).transfers[0]
   array.write(2, [8, 7, 8])
@@ -98,21 +89,21 @@ test "a failed transfer is sent again, even where an older one hasn't been ackno
   array.report_failure(newer.ticket)
   array.acknowledge(older.ticket)
   array.write(0, [9, 9, 8, 7, 8, 9, 9])
-  expect contents(array.plan(mirror)) == "0:[9, 9, 8, 7] 4:[8, 9, 9]"
+  expect summary(array.plan(mirror)) == "0:[9, 9, 8, 7] 4:[8, 9, 9] costs 13, leaves 0"
 }
 
 test "each mirror has its own costs and its own pace" {
-  var (array, near) = mirrored(8)
-  far = array.add_mirror(Costs { ..costs, per_transfer: 50, max_length: 8 }, is_up_to_date: true)
+  var (array, near) = mirrored(8, narrow)
+  far = array.add_mirror(Costs { ..narrow, per_transfer: 50, max_length: 8 }, is_up_to_date: true)
   array.set(0, 1)
   array.acknowledge(array.plan(near).transfers[0].ticket)
   array.set(6, 2)
-  expect contents(array.plan(near)) == "6:[2]"
-  expect contents(array.plan(far)) == "0:[1, 0, 0, 0, 0, 0, 2]"
+  expect summary(array.plan(near)) == "6:[2] costs 4, leaves 0"
+  expect summary(array.plan(far)) == "0:[1, 0, 0, 0, 0, 0, 2] costs 57, leaves 0"
 }
 
 test "a position outside the array is refused" {
-  var (array, mirror) = mirrored(4)
+  var (array, mirror) = mirrored(4, narrow)
   position = each(Int.min_value(), -1, 4, Int.max_value())
   expect array.set(position, 1) fails :out_of_range
   expect array.status(mirror, position) fails :out_of_range
@@ -120,7 +111,7 @@ test "a position outside the array is refused" {
 }
 
 test "a ticket that was used can't settle a later transfer" {
-  var (array, mirror) = mirrored(4)
+  var (array, mirror) = mirrored(4, narrow)
   array.set(0, 1)
   ticket = array.plan(mirror).transfers[0].ticket
   array.report_failure(ticket)
@@ -131,29 +122,29 @@ test "a ticket that was used can't settle a later transfer" {
 }
 
 test "writing a slice dirties only what differs" {
-  var (array, mirror) = mirrored(8)
+  var (array, mirror) = mirrored(8, narrow)
   array.write(1, [5, 0, 0, 0, 0, 0, 6])
-  expect contents(array.plan(mirror)) == "1:[5] 7:[6]"
+  expect summary(array.plan(mirror)) == "1:[5] 7:[6] costs 8, leaves 0"
 }
 
 test "a slice that doesn't fit isn't written at all" {
-  var (array, mirror) = mirrored(4)
+  var (array, mirror) = mirrored(4, narrow)
   expect array.write(each(Int.min_value(), -1, 3, Int.max_value()), [1, 1]) fails :out_of_range
   array.write(4, [])
   expect array.items == [0, 0, 0, 0] and array.is_up_to_date(mirror)
 }
 
 test "a mirror that restarts is sent everything, whatever was under way" {
-  var (array, mirror) = mirrored(3)
+  var (array, mirror) = mirrored(3, narrow)
   array.set(1, 7)
   ticket = array.plan(mirror).transfers[0].ticket
   array.mark_all_dirty(mirror)
   array.acknowledge(ticket)
-  expect contents(array.plan(mirror)) == "0:[0, 7, 0]"
+  expect summary(array.plan(mirror)) == "0:[0, 7, 0] costs 6, leaves 0"
 }
 
 test "the tickets under way are listed oldest first" {
-  var (array, mirror) = mirrored(12)
+  var (array, mirror) = mirrored(12, narrow)
   array.mark_all_dirty(mirror)
   tickets = array.plan(mirror).transfers.map(transfer => transfer.ticket)
   array.acknowledge(tickets[0])
@@ -161,19 +152,19 @@ test "the tickets under way are listed oldest first" {
 }
 
 test "a removed mirror isn't mistaken for a later one" {
-  var (array, removed) = mirrored(4)
+  var (array, removed) = mirrored(4, narrow)
   array.set(0, 1)
   ticket = array.plan(removed).transfers[0].ticket
   array.remove_mirror(removed)
-  later = array.add_mirror(costs)
+  later = array.add_mirror(narrow)
   _ = array.plan(later)
   expect_to_refuse(edit array, ticket)
   expect array.tickets_under_way(later).size == 1
 }
 
 test "a ticket or a mirror's id is refused by another array, however alike they are" {
-  var (first, first_mirror) = mirrored(4)
-  var (second, second_mirror) = mirrored(4)
+  var (first, first_mirror) = mirrored(4, narrow)
+  var (second, second_mirror) = mirrored(4, narrow)
   first.set(0, 1)
   second.set(0, 1)
   ticket = first.plan(first_mirror).transfers[0].ticket
@@ -189,7 +180,7 @@ test "arrays that start from the same items don't share their mirrors" {
   var rows = List.filled_by(2, _ => DirtyArray.new(first.items))
   var tickets = List<Ticket>()
   for edit row in rows {
-    mirror = row.add_mirror(costs)
+    mirror = row.add_mirror(narrow)
     tickets.push(row.plan(mirror).transfers[0].ticket)
   }
 
@@ -198,14 +189,14 @@ test "arrays that start from the same items don't share their mirrors" {
 }
 
 test "writing saved items back undoes a change on the mirror too" {
-  var (array, mirror) = mirrored(4, wire)
+  var (array, mirror) = mirrored(4)
   saved = copy array.items
   array.set(1, 7)
   array.acknowledge(array.plan(mirror).transfers[0].ticket)
   array.write(0, saved)
   expect not array.is_up_to_date(mirror) and array.price(mirror) == 5
   plan = array.plan(mirror)
-  expect contents(plan) == "1:[0]"
+  expect summary(plan) == "1:[0] costs 5, leaves 0"
   array.acknowledge(plan.transfers[0].ticket)
   expect array.is_up_to_date(mirror)
 }
@@ -213,7 +204,7 @@ test "writing saved items back undoes a change on the mirror too" {
 data Screen { row: DirtyArray<Int> }
 
 fn with_a_transfer_under_way() -> (DirtyArray<Int>, Ticket) {
-  var (array, mirror) = mirrored(4, wire)
+  var (array, mirror) = mirrored(4)
   array.set(1, 7)
   ticket = array.plan(mirror).transfers[0].ticket
   (array, ticket)
@@ -228,16 +219,16 @@ test "an array keeps its mirrors and tickets when it's moved" {
 }
 
 test "a value that's changed back while it's under way is sent again" {
-  var (array, mirror) = mirrored(4)
+  var (array, mirror) = mirrored(4, narrow)
   array.set(1, 7)
   ticket = array.plan(mirror).transfers[0].ticket
   array.set(1, 0)
   array.acknowledge(ticket)
-  expect contents(array.plan(mirror)) == "1:[0]"
+  expect summary(array.plan(mirror)) == "1:[0] costs 4, leaves 0"
 }
 
 test "a price is the cost of the next plan, and asking for it changes nothing" {
-  var (array, mirror) = mirrored(32, wire)
+  var (array, mirror) = mirrored(32)
   expect array.price(mirror) == 0
   array.set(3, 7)
   array.write(5, [8, 9])
@@ -245,7 +236,7 @@ test "a price is the cost of the next plan, and asking for it changes nothing" {
   expect array.price(mirror) == 13 and array.price(mirror) == 13
   expect array.status(mirror, 3) == :dirty and array.tickets_under_way(mirror).is_empty()
   plan = array.plan(mirror)
-  expect contents(plan) == "3:[7, 0, 8, 9] 20:[1]" and plan.cost == 13
+  expect summary(plan) == "3:[7, 0, 8, 9] 20:[1] costs 13, leaves 0"
   expect array.price(mirror) == 0 and not array.is_up_to_date(mirror)
 
   // It follows failures and writes, and each mirror has its own.
@@ -258,7 +249,7 @@ test "a price is the cost of the next plan, and asking for it changes nothing" {
 }
 
 test "only an array's own mirrors have a price" {
-  var (array, mirror) = mirrored(4, wire)
+  var (array, mirror) = mirrored(4)
   second = DirtyArray.new(copy array.items)
   expect second.price(mirror) fails :unknown_mirror
   array.remove_mirror(mirror)

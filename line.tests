@@ -1,4 +1,4 @@
-const wire = Costs { per_transfer: 4, per_item: 1, max_length: 16 }
+import ./tests/helpers { Reach, wire }
 
 fn front(dirty: [Size], resume_point: Size, budget: Int) -> Text {
   taken = front_within(BitSet.of(dirty), resume_point, wire, budget)
@@ -52,7 +52,6 @@ test "every line of six positions gives its longest front, for every budget" {
 }
 
 type Small = Int where 0 <= it <= 12
-type Reach = Int where 1 <= it <= 40
 
 test "longer lines give their longest front" (
   positions: List<u8>,

@@ -1,4 +1,6 @@
-fn spans(positions: [Size], per_transfer: Cost, per_item: Cost, max_length: Length) -> Text {
+import ./tests/helpers { Reach }
+
+fn cover_text(positions: [Size], per_transfer: Cost, per_item: Cost, max_length: Length) -> Text {
   cover = cheapest_cover(positions, Costs { per_transfer, per_item, max_length })
   cover.ranges.map(range => "{range.start}..{range.end}").join(" ")
 }
@@ -9,13 +11,13 @@ test "nothing dirty needs no transfers" {
 }
 
 test "a gap is bridged if that's cheaper, and not if it's a tie" {
-  expect spans([0, 3], 3, 1, 99) == "0..4"
-  expect spans([0, 4], 3, 1, 99) == "0..1 4..5"
-  expect spans([0, 5], 3, 1, 99) == "0..1 5..6"
+  expect cover_text([0, 3], 3, 1, 99) == "0..4"
+  expect cover_text([0, 4], 3, 1, 99) == "0..1 4..5"
+  expect cover_text([0, 5], 3, 1, 99) == "0..1 5..6"
 }
 
 test "a long run is cut into full transfers, with the remainder last" {
-  expect spans(List.filled_by(10, i => i), 3, 1, 4) == "0..4 4..8 8..10"
+  expect cover_text(List.filled_by(10, i => i), 3, 1, 4) == "0..4 4..8 8..10"
 }
 
 test "a run of any length is cut that way, whatever is free" {
@@ -28,17 +30,17 @@ test "a run of any length is cut that way, whatever is free" {
 }
 
 test "the limit on length is spent on the better of two bridges" {
-  expect spans([0, 4, 6], 10, 1, 5) == "0..1 4..7"
+  expect cover_text([0, 4, 6], 10, 1, 5) == "0..1 4..7"
 }
 
 test "a run that would fit in one transfer is cut if that saves a transfer" {
-  expect spans([0, 2, 3, 4, 5, 7], 10, 1, 4) == "0..4 4..8"
+  expect cover_text([0, 2, 3, 4, 5, 7], 10, 1, 4) == "0..4 4..8"
 }
 
 test "what's free is still not wasted" {
-  expect spans([0, 1, 2, 4], 0, 1, 99) == "0..3 4..5"
-  expect spans([0, 1, 2, 4], 0, 0, 99) == "0..3 4..5"
-  expect spans([0, 4, 5], 1, 0, 5) == "0..1 4..6"
+  expect cover_text([0, 1, 2, 4], 0, 1, 99) == "0..3 4..5"
+  expect cover_text([0, 1, 2, 4], 0, 0, 99) == "0..3 4..5"
+  expect cover_text([0, 4, 5], 1, 0, 5) == "0..1 4..6"
 }
 
 test "the largest costs don't overflow" {
@@ -110,7 +112,6 @@ test "every pattern of ten positions gets the best cover" {
 }
 
 type Stretch = Int where 0 <= it <= 12
-type Reach = Int where 1 <= it <= 40
 
 test "longer patterns get the best cover" (
   stretches: List<(Stretch, Stretch)>,

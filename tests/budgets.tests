@@ -1,14 +1,6 @@
 // Plans with a budget, as a user would make them.
-import dirtyarray { Costs, DirtyArray, MirrorId, Plan }
-
-const wire = Costs { per_transfer: 4, per_item: 1, max_length: 16 }
-
-// Returns 32 zeros, and a mirror that's up to date.
-fn mirrored() -> (DirtyArray<Int>, MirrorId) {
-  var array = DirtyArray.new(List.filled(32, 0))
-  mirror = array.add_mirror(wire, is_up_to_date: true)
-  (array, mirror)
-}
+import dirtyarray { Costs, DirtyArray, MirrorId }
+import ./helpers { deliver, mirrored, summary, wire }
 
 fn after_the_usual_writes() -> (DirtyArray<Int>, MirrorId) {
   var (array, mirror) = mirrored()
@@ -16,18 +8,6 @@ fn after_the_usual_writes() -> (DirtyArray<Int>, MirrorId) {
   array.write(5, [8, 9])
   array.set(20, 1)
   (array, mirror)
-}
-
-fn summary(plan: Plan<Int>) -> Text {
-  transfers = plan.transfers.map(transfer => "{transfer.start}:{transfer.values} ")
-  "{transfers.join("")}costs {plan.cost}, leaves {plan.left}"
-}
-
-// Makes a plan, acknowledges its transfers and returns its summary.
-fn deliver(edit array: DirtyArray<Int>, mirror: MirrorId, budget: Int) -> Text {
-  plan = array.plan(mirror, budget)
-  for transfer in plan.transfers { array.acknowledge(transfer.ticket) }
-  summary(plan)
 }
 
 test "a plan takes as much as its budget can pay for" {

@@ -1,16 +1,6 @@
 // Devices that are polled, or that echo what they're sent, as a user would read them.
-import dirtyarray { Costs, DirtyArray, MirrorId, Plan, Transfer }
-
-const wire = Costs { per_transfer: 4, per_item: 1, max_length: 16 }
-const zeros: List<Int> = List.filled(32, 0)
-
-// Returns an array of these items, and a desk and a screen that are up to date.
-fn mirrored(items: [Int] = zeros) -> (DirtyArray<Int>, MirrorId, MirrorId) {
-  var array = DirtyArray.new(copy items)
-  desk = array.add_mirror(wire, is_up_to_date: true)
-  screen = array.add_mirror(wire, is_up_to_date: true)
-  (array, desk, screen)
-}
+import dirtyarray { DirtyArray, MirrorId, Transfer }
+import ./helpers { desk_and_screen, send, summary, wire, zeros }
 
 fn zeros_with(changes: [(Int, Int)]) -> List<Int> {
   var items = zeros
@@ -18,47 +8,35 @@ fn zeros_with(changes: [(Int, Int)]) -> List<Int> {
   items
 }
 
-fn summary(plan: Plan<Int>) -> Text {
-  transfers = plan.transfers.map(transfer => "{transfer.start}:{transfer.values} ")
-  "{transfers.join("")}costs {plan.cost}"
-}
-
-// Makes a plan that has one transfer, and leaves that under way.
-fn send<T: Owned + Copy + Equal>(edit array: DirtyArray<T>, mirror: MirrorId) -> Transfer<T> {
-  transfers = array.plan(mirror).transfers
-  expect transfers.size == 1
-  transfers[0]
-}
-
 test "reading a blank device doesn't wipe the array" {
   nines = List.filled(32, 9)
-  var (array, desk, screen) = mirrored(nines)
+  var (array, desk, screen) = desk_and_screen(nines)
   if each(true, false) { array.mark_all_dirty(desk) } else { desk = array.add_mirror(wire) }
   array.record_reading(desk, 0, zeros)
   expect array.items == nines and array.is_up_to_date(screen)
-  expect summary(array.plan(desk)) == "0:{nines[..16]} 16:{nines[16..]} costs 40"
+  expect summary(array.plan(desk)) == "0:{nines[..16]} 16:{nines[16..]} costs 40, leaves 0"
 }
 
 test "writes whose transfers failed are sent again, whatever the device holds" {
-  var (array, desk, _) = mirrored()
+  var (array, desk, _) = desk_and_screen()
   array.set(3, 7)
   array.set(30, 9)
   for transfer in array.plan(desk).transfers { array.report_failure(transfer.ticket) }
   array.record_reading(desk, 0, zeros_with([(3, 99)]))
   expect array.items == zeros_with([(3, 7), (30, 9)])
-  expect summary(array.plan(desk)) == "3:[7] 30:[9] costs 10"
+  expect summary(array.plan(desk)) == "3:[7] 30:[9] costs 10, leaves 0"
 }
 
 test "a reading skips what's under way and what a budget left, and takes the rest" {
-  var (array, desk, screen) = mirrored()
+  var (array, desk, screen) = desk_and_screen()
   array.set(3, 7)
   array.set(30, 9)
-  expect summary(array.plan(desk, budget: 5)) == "3:[7] costs 5"
+  expect summary(array.plan(desk, budget: 5)) == "3:[7] costs 5, leaves 1"
   array.record_reading(desk, 0, zeros_with([(10, 5)]))
   expect array.status(desk, 3) == :under_way
   expect array.status(desk, 10) == :clean
   expect array.status(desk, 30) == :dirty
-  expect summary(array.plan(screen)) == "3:[7] 10:[5] 30:[9] costs 15"
+  expect summary(array.plan(screen)) == "3:[7] 10:[5] 30:[9] costs 15, leaves 0"
 }
 
 data Desk {
@@ -70,7 +48,7 @@ data Desk {
 
 test "a second desk follows the first one's fader" {
   keeps_moving = each(true, false)
-  var (array, first, second) = mirrored()
+  var (array, first, second) = desk_and_screen()
   var desks = [Desk { mirror: first }, Desk { mirror: second }]
   for tick in 1..=100 {
     for edit desk in desks {
@@ -97,7 +75,7 @@ test "a second desk follows the first one's fader" {
 
 test "the echoes of two quick writes cause no more transfers" {
   is_echo_first = each(true, false)
-  var (array, desk, _) = mirrored()
+  var (array, desk, _) = desk_and_screen()
   array.set(3, 7)
   older = send(edit array, desk)
   array.set(3, 8)
@@ -124,7 +102,7 @@ test "a NaN that's echoed is sent once" {
 }
 
 test "a change in a bridged gap is taken, and sent back once the transfer is acknowledged" {
-  var (array, desk, _) = mirrored()
+  var (array, desk, _) = desk_and_screen()
   array.set(3, 7)
   array.set(6, 9)
   transfer = send(edit array, desk)
@@ -137,11 +115,11 @@ test "a change in a bridged gap is taken, and sent back once the transfer is ack
   }
 
   array.record_reading(desk, 4, [2])
-  expect summary(array.plan(desk)) == "4:[2] costs 5"
+  expect summary(array.plan(desk)) == "4:[2] costs 5, leaves 0"
 }
 
 test "a reading is refused for an unknown mirror first, and then if it doesn't fit" {
-  var (array, desk, screen) = mirrored()
+  var (array, desk, screen) = desk_and_screen()
   expect array.record_reading(desk, 31, [1, 2]) fails :out_of_range
   outside = each(-1, Int.min_value(), Int.max_value())
   expect array.record_reading(desk, outside, [1]) fails :out_of_range
@@ -163,7 +141,7 @@ test "a NaN at a clean position counts as a change, and -0.0 for 0.0 doesn't" {
 }
 
 test "a device's change at a position that's under way is unseen until a later reading" {
-  var (array, desk, _) = mirrored()
+  var (array, desk, _) = desk_and_screen()
   array.set(3, 7)
   transfer = send(edit array, desk)
   array.record_reading(desk, 3, [5])  // The 7 has landed, and the fader has moved since.
@@ -175,7 +153,7 @@ test "a device's change at a position that's under way is unseen until a later r
 
 test "what an overtaken transfer left is taken for a change, unless it's reported on first" {
   is_report_first = each(true, false)
-  var (array, desk, _) = mirrored()
+  var (array, desk, _) = desk_and_screen()
   array.set(3, 7)
   older = send(edit array, desk)
   array.set(3, 8)
@@ -184,16 +162,16 @@ test "what an overtaken transfer left is taken for a change, unless it's reporte
   array.record_reading(desk, 3, [7])
   if not is_report_first { array.acknowledge(older.ticket) }
   expect summary(array.plan(desk))
-    == if is_report_first { "3:[8] costs 5" } else { "3:[7] costs 5" }
+    == if is_report_first { "3:[8] costs 5, leaves 0" } else { "3:[7] costs 5, leaves 0" }
 }
 
 // There are few of each, so that writes often meet, and plans bridge the gaps between them.
-type Position = Int where 0 <= it < 6
+type Fader = Int where 0 <= it < 6
 type Level = low | high | nan
 
 // In each tick, some positions are set and planned, and the oldest transfer may then arrive.
 test "whatever is written, a device that echoes it ends up with that" (
-  ticks: List<(List<(Position, Level)>, Bool)>,
+  ticks: List<(List<(Fader, Level)>, Bool)>,
 ) {
   var written = List.filled(6, 0.0), cells = copy written, inbound = Deque<Transfer<F64>>()
   var array = DirtyArray.new(written)

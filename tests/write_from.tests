@@ -1,30 +1,9 @@
 // Writes that come from a device, as a user would make them.
-import dirtyarray { Costs, DirtyArray, MirrorId, Plan, Ticket }
-
-const wire = Costs { per_transfer: 4, per_item: 1, max_length: 16 }
-
-// Returns 32 zeros, and a desk and a screen that are up to date.
-fn mirrored() -> (DirtyArray<Int>, MirrorId, MirrorId) {
-  var array = DirtyArray.new(List.filled(32, 0))
-  desk = array.add_mirror(wire, is_up_to_date: true)
-  screen = array.add_mirror(wire, is_up_to_date: true)
-  (array, desk, screen)
-}
-
-fn summary(plan: Plan<Int>) -> Text {
-  transfers = plan.transfers.map(transfer => "{transfer.start}:{transfer.values} ")
-  "{transfers.join("")}costs {plan.cost}, leaves {plan.left}"
-}
-
-// Makes a plan that has one transfer, and leaves that under way.
-fn send(edit array: DirtyArray<Int>, mirror: MirrorId) -> Ticket {
-  transfers = array.plan(mirror).transfers
-  expect transfers.size == 1
-  transfers[0].ticket
-}
+import dirtyarray { DirtyArray }
+import ./helpers { desk_and_screen, send, summary, wire }
 
 test "a device's change goes to the other mirrors, and not back to it" {
-  var (array, desk, screen) = mirrored()
+  var (array, desk, screen) = desk_and_screen()
   array.write_from(desk, 10, [5, 6])
   expect array.items == List.filled(10, 0) + [5, 6] + List.filled(20, 0)
   expect array.is_up_to_date(desk) and array.price(desk) == 0
@@ -32,7 +11,7 @@ test "a device's change goes to the other mirrors, and not back to it" {
 }
 
 test "only what a device changes is dirty for the others, and later writes are as usual" {
-  var (array, desk, screen) = mirrored()
+  var (array, desk, screen) = desk_and_screen()
   array.write_from(desk, 2, [0, 7, 0])
   for position in 0..32 {
     expect array.status(screen, position) == if position == 3 { :dirty } else { :clean }
@@ -45,7 +24,7 @@ test "only what a device changes is dirty for the others, and later writes are a
 }
 
 test "a device's value wins over one that was waiting for a plan" {
-  var (array, desk, screen) = mirrored()
+  var (array, desk, screen) = desk_and_screen()
   array.write(4, [1, 2, 3])
   array.set(20, 9)
   array.write_from(desk, 4, [1, 8])
@@ -54,14 +33,14 @@ test "a device's value wins over one that was waiting for a plan" {
 }
 
 test "reading a whole device back needs no transfers to it" {
-  var (array, desk, screen) = mirrored()
+  var (array, desk, screen) = desk_and_screen()
   third = array.add_mirror(wire)
   array.write_from(third, 0, List.filled(32, 0))
   for mirror in [desk, screen, third] { expect array.is_up_to_date(mirror) }
 }
 
 test "a plan bridges a device's own change like any other gap" {
-  var (array, desk, _) = mirrored()
+  var (array, desk, _) = desk_and_screen()
   array.set(3, 7)
   array.set(6, 9)
   array.write_from(desk, 4, [2])
@@ -69,7 +48,7 @@ test "a plan bridges a device's own change like any other gap" {
 }
 
 test "a device's change doesn't move the resume point, even if it's at that point" {
-  var (array, desk, _) = mirrored()
+  var (array, desk, _) = desk_and_screen()
   array.write(0, List.filled(6, 1))
   array.set(30, 9)
   plan = array.plan(desk, budget: 8)
@@ -82,7 +61,7 @@ test "a device's change doesn't move the resume point, even if it's at that poin
 }
 
 test "an unknown mirror is refused first, and then values that don't fit" {
-  var (array, desk, screen) = mirrored()
+  var (array, desk, screen) = desk_and_screen()
   expect array.write_from(desk, 31, [1, 2]) fails :out_of_range
   expect array.write_from(desk, each(-1, Int.min_value(), Int.max_value()), [1]) fails :out_of_range
   array.write_from(desk, 32, [])
@@ -94,16 +73,16 @@ test "an unknown mirror is refused first, and then values that don't fit" {
 }
 
 test "a write that's refused leaves its positions dirty" {
-  var (array, desk, _) = mirrored()
+  var (array, desk, _) = desk_and_screen()
   array.set(31, 1)
   expect array.write_from(desk, 31, [1, 2]) fails :out_of_range
   expect array.status(desk, 31) == :dirty
 }
 
 test "a transfer that may have overwritten a device's change has it sent back" {
-  var (array, desk, _) = mirrored()
+  var (array, desk, _) = desk_and_screen()
   array.set(3, 7)
-  ticket = send(edit array, desk)
+  ticket = send(edit array, desk).ticket
   if each(true, false) { array.set(3, 9) }  // Then the device's value is no change to the array.
   array.write_from(desk, 3, [9])
   expect array.price(desk) == 0 and array.tickets_under_way(desk) == [ticket]
@@ -112,18 +91,18 @@ test "a transfer that may have overwritten a device's change has it sent back" {
 }
 
 test "a transfer can overwrite a device's change in a gap that it bridges, but not outside it" {
-  var (array, desk, _) = mirrored()
+  var (array, desk, _) = desk_and_screen()
   array.write(3, [7, 0, 8])
-  ticket = send(edit array, desk)
+  ticket = send(edit array, desk).ticket
   array.write_from(desk, 4, [2, 8, 1])
   array.acknowledge(ticket)
   expect summary(array.plan(desk)) == "4:[2] costs 5, leaves 0"
 }
 
 test "a device that echoes a transfer isn't sent it again" {
-  var (array, desk, _) = mirrored()
+  var (array, desk, _) = desk_and_screen()
   array.set(3, 7)
-  ticket = send(edit array, desk)
+  ticket = send(edit array, desk).ticket
   array.write_from(desk, 2, [0, 7, 0])
   expect array.status(desk, 3) == :under_way
   array.acknowledge(ticket)
@@ -131,9 +110,9 @@ test "a device that echoes a transfer isn't sent it again" {
 }
 
 test "a fader that keeps moving is sent nothing, if each tick's reports come first" {
-  var (array, desk, _) = mirrored()
+  var (array, desk, _) = desk_and_screen()
   array.set(3, -1)
-  ticket = send(edit array, desk)
+  ticket = send(edit array, desk).ticket
   arrival = each(1, 5)
   for tick in 1..=100 {
     if tick == arrival { array.acknowledge(ticket) }
