@@ -219,7 +219,7 @@ pub fn DirtyArray.write_from(edit self, mirror: MirrorId, start: Int, values: [T
 
   claim every ticket: Ticket { @range_of(ticket) == before.range_of(ticket) }
   claim every ticket: Ticket {
-    if before.has_issued(ticket) { @has_issued(ticket) }
+    if before.has_used_number(ticket) { @has_used_number(ticket) }
   }
 
   // A value that the mirror wasn't known to have is clean, and outdates every transfer so far. The
@@ -231,7 +231,7 @@ pub fn DirtyArray.write_from(edit self, mirror: MirrorId, start: Int, values: [T
       if is_news {
         @is_clean(mirror, position)
           and @carrier_of(mirror, position) is some(carrier)
-          and not before.has_issued(carrier)
+          and not before.has_used_number(carrier)
       } else {
         @carrier_of(mirror, position) == before.carrier_of(mirror, position)
       }
@@ -398,8 +398,8 @@ pub fn DirtyArray.plan(edit self, mirror: MirrorId, budget: i128? = none) -> Pla
 
   // Older transfers keep their ranges, and what isn't taken goes on waiting for the same one.
   claim every ticket: Ticket {
-    if before.has_issued(ticket) {
-      @has_issued(ticket) and @range_of(ticket) == before.range_of(ticket)
+    if before.has_used_number(ticket) {
+      @has_used_number(ticket) and @range_of(ticket) == before.range_of(ticket)
     }
   }
 
@@ -407,7 +407,7 @@ pub fn DirtyArray.plan(edit self, mirror: MirrorId, budget: i128? = none) -> Pla
     if before.is_taken(mirror, position, self) {
       @carrier_of(mirror, position) is some(carrier)
         and @is_under_way(carrier)
-        and not before.has_issued(carrier)
+        and not before.has_used_number(carrier)
     } else {
       @carrier_of(mirror, position) == before.carrier_of(mirror, position)
     }
@@ -635,7 +635,8 @@ spec fn DirtyArray.is_waiting_for(self, ticket: Ticket, position: Int) -> Bool {
     and found.ledger.carriers.get(position) == ticket.number
 }
 
-// The transfer has the position, but a later one was planned because that had become dirty.
+// The transfer has the position, but that has a newer carrier: a later transfer, or a change that
+// came from the mirror. So this one's value there may be old.
 spec fn DirtyArray.is_outdated(self, ticket: Ticket, position: Int) -> Bool {
   found = @mirrors.get(ticket.mirror) else return false
   @is_in_range(ticket, position)
@@ -714,7 +715,7 @@ spec fn DirtyArray.has_read(
       identical(item, values[position - start])
         and @is_clean(mirror, position)
         and @carrier_of(mirror, position) is some(carrier)
-        and not before.has_issued(carrier)
+        and not before.has_used_number(carrier)
         and every other: MirrorId {
           if other != mirror and @mirrors.has(other) {
             @is_dirty(other, position)
@@ -731,7 +732,7 @@ spec fn DirtyArray.has_read(
 spec fn DirtyArray.has_same_tickets(self, before: DirtyArray<T>) -> Bool {
   every ticket: Ticket {
     @range_of(ticket) == before.range_of(ticket)
-      and if before.has_issued(ticket) { @has_issued(ticket) }
+      and if before.has_used_number(ticket) { @has_used_number(ticket) }
   }
 }
 
@@ -846,7 +847,8 @@ spec fn DirtyArray.is_cheapest(
     transfers: plan.transfers.size,
   }
 
-  plan.cost == plan.transfers.sum(transfer => planner.price(transfer.values.size, found.costs))
+  plan.cost
+      == plan.transfers.sum(transfer => planner.transfer_cost(transfer.values.size, found.costs))
     and every other: List<Range> {
       if planner.are_short_enough(other, found.costs)
           and ledger.covers_taken(other, found.ledger.dirty, now.ledger.dirty) {
@@ -884,14 +886,19 @@ internal spec fn DirtyArray.accounts_for(self, mirror: MirrorId, transfer: Trans
     }
 }
 
-// The last transfer that was planned while the position was dirty.
+// What last took the position from dirty. That's a planned transfer, or else a change that came
+// from the mirror, which is numbered like a transfer that has already arrived. So this can be a
+// ticket that nobody was given, as it also is before there has been either. Such a one is never
+// under way.
 internal spec fn DirtyArray.carrier_of(self, mirror: MirrorId, position: Int) -> Ticket? {
   found = @mirrors.get(mirror) else return none
   number = found.ledger.carriers.get(position) else return none
   Ticket { mirror, number }
 }
 
-internal spec fn DirtyArray.has_issued(self, ticket: Ticket) -> Bool {
+// The ticket's number has gone to a transfer or to a change from its mirror, so no later plan can
+// have it.
+internal spec fn DirtyArray.has_used_number(self, ticket: Ticket) -> Bool {
   @mirrors.get(ticket.mirror) is some(found) and ticket.number < found.ledger.next_number
 }
 

@@ -14,7 +14,7 @@ pub type Status = clean | dirty | under_way
 
 pub type Outcome = delivered | failed
 
-// No transfer has this number, and every transfer is newer.
+// The carrier of a position that has had none. Every number that's used is higher.
 const no_transfer = 0
 
 pub type Ledger {
@@ -23,12 +23,13 @@ pub type Ledger {
   pub readonly dirty_count: Size,
   // Where the line of dirty positions starts, for a plan with a budget.
   pub readonly resume_point: Size,
-  // For each position, the number of the last transfer that was planned while it was dirty. Unless
-  // it's dirty again, that transfer and later ones have its present value, and older ones may not.
-  // `mark_held` counts as a transfer here.
+  // Each position's carrier: the number of the transfer or held change that last took it from
+  // dirty. Unless it's dirty again, transfers with that number or a later one have its present
+  // value, and older ones may not.
   pub readonly carriers: List<Size>,
   pub readonly under_way: Map<Size, Range>,
-  // Transfers are numbered in the order in which they're planned.
+  // Transfers are numbered in the order in which they're planned. A held change, which is what
+  // `mark_held` records, takes the next number too, but is never left under way.
   pub readonly next_number: Size,
 }
   claim every position: Int {
@@ -184,8 +185,9 @@ pub fn Ledger.mark_all_dirty(edit self) {
 
 // Records that the mirror holds the present values of these positions, so that none is dirty.
 //
-// A transfer that's under way may still land on them with older values. So this counts as a newer
-// transfer that has already arrived, and `report` treats the others as having been overtaken.
+// A transfer that's under way may still land on them with older values. So this held change is
+// recorded as a pretend transfer that has already arrived, and `report` treats the real ones as
+// having been overtaken. It uses up a number, for which nobody is given a ticket.
 pub fn Ledger.mark_held(edit self, range: Range) {
   spec before = old self
 
@@ -221,7 +223,7 @@ pub fn Ledger.price(self, costs: Costs) -> i128 {
 pub fn Ledger.least_budget(self, costs: Costs) -> i128 {
   claim result
     == if (any position in 0..@carriers.size { @dirty.has(position) }) {
-      planner.price(1, costs)
+      planner.transfer_cost(1, costs)
     } else {
       0
     }
@@ -236,7 +238,7 @@ pub fn Ledger.plan(edit self, costs: Costs, budget: i128? = none) -> Cover {
   spec before = old self
 
   proved require if budget is some(limit) {
-    limit >= if @dirty_count == 0 { 0 } else { planner.price(1, costs) }
+    limit >= if @dirty_count == 0 { 0 } else { planner.transfer_cost(1, costs) }
   }
 
   claim @has_lost_front_of(before) and (budget is not none or @dirty_count == 0)
@@ -277,7 +279,7 @@ pub fn Ledger.plan(edit self, costs: Costs, budget: i128? = none) -> Cover {
     }
   }
 
-  claim @has_issued(result.ranges, before)
+  claim @has_put_under_way(result.ranges, before)
 
   front = if budget is some(limit) {
     line.front_within(@dirty, @resume_point, costs, limit)
@@ -307,7 +309,7 @@ pub fn Ledger.plan(edit self, costs: Costs, budget: i128? = none) -> Cover {
 }
 
 // The ranges are under way with the next numbers, and carry the positions that are no longer dirty.
-pub spec fn Ledger.has_issued(self, ranges: [Range], before: Ledger) -> Bool {
+pub spec fn Ledger.has_put_under_way(self, ranges: [Range], before: Ledger) -> Bool {
   @next_number == before.next_number + ranges.size
     and (every index, range in ranges { @under_way.get(before.next_number + index) == range })
     and (every number in 0..before.next_number {
@@ -327,7 +329,7 @@ fn Ledger.put_under_way(edit self, ranges: [Range]) {
   spec before = old self
 
   proved require are_in_order(ranges) and every range in ranges { range.end <= @carriers.size }
-  claim @has_issued(ranges, before)
+  claim @has_put_under_way(ranges, before)
   claim every position: Int { @is_clean(position) == before.is_clean(position) }
   claim every position: Int {
     @dirty.has(position) == (before.dirty.has(position) and not covers(ranges, position))

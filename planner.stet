@@ -41,10 +41,12 @@ pub spec fn is_tight(range: Range, positions: [Size]) -> Bool {
     and any position in positions { position == range.end - 1 }
 }
 
-pub spec fn price(length: Int, costs: Costs) -> Int { costs.per_transfer + costs.per_item * length }
+pub spec fn transfer_cost(length: Int, costs: Costs) -> Int {
+  costs.per_transfer + costs.per_item * length
+}
 
 pub spec fn total_cost(ranges: [Range], costs: Costs) -> Int {
-  ranges.sum(range => price(range.end - range.start, costs))
+  ranges.sum(range => transfer_cost(range.end - range.start, costs))
 }
 
 // What some ranges add up to, in exact numbers.

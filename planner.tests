@@ -68,8 +68,8 @@ fn least_totals(dirty: [Bool], costs: Costs) -> (Int, Int, Int) {
     if not dirty[start] { options.push(least[start + 1]) }
     for length in 1..=min(costs.max_length, dirty.size - start) {
       (cost, items, transfers) = least[start + length]
-      price = costs.per_transfer + costs.per_item * length
-      options.push((cost + price, items + length, transfers + 1))
+      own_cost = costs.per_transfer + costs.per_item * length
+      options.push((cost + own_cost, items + length, transfers + 1))
     }
 
     least[start] = options.min() else panic("one item always fits")

@@ -88,7 +88,7 @@ spec fn is_tracked(array: DirtyArray<Int>, device: Device) -> Bool {
     })
     and (every ticket, arrival in device.arrived {
       ticket.mirror == device.mirror
-        and array.has_issued(ticket)
+        and array.has_used_number(ticket)
         and if array.is_in_range(ticket, device.position) { arrival.has_position }
     })
     and (device.held == array.items[device.position] or will_be_mended(array, device))

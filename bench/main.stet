@@ -30,7 +30,7 @@ fn send_in_parts(edit frame: DirtyArray<u32>, mirror: MirrorId, budget: Int) -> 
 }
 
 // Writes a new value for every pixel as coming from the mirror, and returns how long that took.
-fn read_back(edit frame: DirtyArray<u32>, mirror: MirrorId, length: Int) -> Duration {
+fn adopt(edit frame: DirtyArray<u32>, mirror: MirrorId, length: Int) -> Duration {
   part = List.filled(length, u32(length))
   started = Clock.monotonic()
   for start in 0..pixel_count by length { frame.write_from(mirror, start, part) }
@@ -65,9 +65,7 @@ fn main() {
   }
 
   for length in [pixel_count, 16, 1] {
-    Console.print(
-      "every pixel, read back {length} at a time: {read_back(edit frame, mirror, length)}"
-    )
+    Console.print("every pixel, adopted {length} at a time: {adopt(edit frame, mirror, length)}")
   }
 
   Console.print("every pixel polled, and changed: {poll(edit frame, mirror, 7)}")

@@ -36,7 +36,7 @@ proof fn front_is_sent_alone(
   require ranges.size <= Size.max_items()
   require if front.first_left is some(left) { left < 1 << 48 }
   require if front.first_left is not none {
-    front.is_longest_within(budget, costs) and budget >= planner.price(1, costs)
+    front.is_longest_within(budget, costs) and budget >= planner.transfer_cost(1, costs)
   }
 
   claim every range in ranges { dirty.has(range.start) and dirty.has(range.end - 1) }

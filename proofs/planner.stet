@@ -14,7 +14,11 @@ spec fn Tally.is_bounded_by(self, end: Int) -> Bool {
 }
 
 spec fn Totals.plus_range(self, length: Int, costs: Costs) -> Totals {
-  Totals { cost: @cost + price(length, costs), items: @items + length, transfers: @transfers + 1 }
+  Totals {
+    cost: @cost + transfer_cost(length, costs),
+    items: @items + length,
+    transfers: @transfers + 1,
+  }
 }
 
 // Openings compare as their ranks do, wherever the last range ends.

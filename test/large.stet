@@ -40,8 +40,8 @@ fn send_in_parts(budget: Int, transfers: Int, length: Int) {
   if left != 0 or device != frame.items { panic("the device has the whole frame") }
 }
 
-// Reads the whole frame back from one device, all at once or in small parts.
-fn read_back(length: Int) {
+// Adopts the whole frame from one device by `write_from`, all at once or in small parts.
+fn adopt(length: Int) {
   var frame = DirtyArray.new(List.filled(size, u8(0))), device = List.filled(size, u8(0))
   costs = Costs { per_transfer: 6, per_item: 1, max_length: 1024 }
   source = frame.add_mirror(costs)
@@ -53,7 +53,7 @@ fn read_back(length: Int) {
     if Clock.monotonic() - started > 10s { panic("small writes don't pay for the whole frame") }
   }
 
-  if not frame.is_up_to_date(source) { panic("nothing goes back to the device that was read") }
+  if not frame.is_up_to_date(source) { panic("nothing goes back to the device that it came from") }
   if not catches_up(edit frame, other, edit device, size / 1024 * 6 + size) or device.has(0) {
     panic("the other device gets the whole frame")
   }
@@ -88,8 +88,8 @@ fn poll(length: Int) {
 }
 
 fn main() {
-  read_back(length: size)
-  read_back(length: 16)
+  adopt(length: size)
+  adopt(length: 16)
   poll(length: size)
   poll(length: 16)
 

@@ -15,7 +15,7 @@ type Step =
   | set(Position, Value)
   | write(Position, List<Value>)
   | change(Which, Position, List<Value>)
-  | read_back(Which)
+  | adopt(Which)
   | change_and_poll(Which, Position, List<Value>)
   | plan(Which)
   | plan_within(Which, Budget)
@@ -212,7 +212,7 @@ fn World.take_step(edit self, step: Step) {
       @store(start, values.first_items(size - start).map(value => Int(value)))
     :change(which, start, values) =>
       @change(which, start, values.first_items(size - start).map(value => Int(value)))
-    :read_back(which) => @change(which, 0, @devices[which].cells)
+    :adopt(which) => @change(which, 0, @devices[which].cells)
     :change_and_poll(which, start, values) =>
       @change_and_poll(which, start, values.first_items(size - start).map(value => Int(value)))
     :plan(which) => @plan(which)
@@ -320,12 +320,8 @@ test "three overlapping transfers can end in any order and any way" {
 test "a device can change before, between or after two overlapping transfers" {
   var world = World.new()
   moment = each(0..=4)
-  change: Step = each(
-    :change(1, 1, [0]),
-    :change(1, 0, [2, 1, 2]),
-    :read_back(1),
-    :change_and_poll(1, 0, [0, 2, 0]),
-  )
+  change: Step =
+    each(:change(1, 1, [0]), :change(1, 0, [2, 1, 2]), :adopt(1), :change_and_poll(1, 0, [0, 2, 0]))
   for turn in 0..=4 {
     if turn == moment { world.take_step(change) }
     if turn < 2 {

@@ -32,7 +32,7 @@ test "a device's value wins over one that was waiting for a plan" {
   expect summary(array.plan(screen)) == "4:[1, 8, 3] 20:[9] costs 12, leaves 0"
 }
 
-test "reading a whole device back needs no transfers to it" {
+test "adopting all that a device holds needs no transfers to it" {
   var (array, desk, screen) = desk_and_screen()
   third = array.add_mirror(wire)
   array.write_from(third, 0, List.filled(32, 0))
@@ -99,7 +99,7 @@ test "a transfer can overwrite a device's change in a gap that it bridges, but n
   expect summary(array.plan(desk)) == "4:[2] costs 5, leaves 0"
 }
 
-test "a device that echoes a transfer isn't sent it again" {
+test "equal values from a device leave what's under way as it was" {
   var (array, desk, _) = desk_and_screen()
   array.set(3, 7)
   ticket = send(edit array, desk).ticket
