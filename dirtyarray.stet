@@ -18,6 +18,10 @@ import ./ledger { Ledger, Outcome }
 import ./line
 import ./planner { Range, Totals }
 
+// The claims below are written in these terms, which are never compiled.
+part terms/mirrors, terms/plans, terms/tickets, terms/writes
+part proofs/dirtyarray
+
 pub type Cost = planner.Cost
 pub type Length = planner.Length
 pub type Costs = planner.Costs
@@ -588,325 +592,4 @@ pub fn DirtyArray.tickets_under_way(self, mirror: MirrorId) -> List<Ticket> fail
 
   found = @mirrors.get(mirror) else fail :unknown_mirror
   found.ledger.numbers_under_way().map(number => Ticket { mirror, number })
-}
-
-// The claims above are written in these terms, which are never compiled.
-
-pub spec fn DirtyArray.costs_of(self, mirror: MirrorId) -> Costs? { @mirrors.get(mirror)?.costs }
-
-pub spec fn DirtyArray.is_dirty(self, mirror: MirrorId, position: Int) -> Bool {
-  @mirrors.get(mirror) is some(found) and found.ledger.dirty.has(position)
-}
-
-pub spec fn DirtyArray.is_clean(self, mirror: MirrorId, position: Int) -> Bool {
-  @mirrors.get(mirror) is some(found) and found.ledger.is_clean(position)
-}
-
-pub spec fn DirtyArray.resume_point(self, mirror: MirrorId) -> Int {
-  @mirrors.get(mirror)?.ledger.resume_point else 0
-}
-
-spec fn DirtyArray.count_dirty(self, mirror: MirrorId) -> Int {
-  found = @mirrors.get(mirror) else return 0
-  ledger.count_below(found.ledger.dirty, @items.size)
-}
-
-pub spec fn DirtyArray.is_under_way(self, ticket: Ticket) -> Bool { @range_of(ticket) is not none }
-
-// None of the mirror's transfers is under way.
-pub spec fn DirtyArray.is_idle(self, mirror: MirrorId) -> Bool {
-  every ticket: Ticket { not (ticket.mirror == mirror and @is_under_way(ticket)) }
-}
-
-spec fn DirtyArray.range_of(self, ticket: Ticket) -> Range? {
-  found = @mirrors.get(ticket.mirror) else return none
-  if found.ledger.under_way.get(ticket.number) is some(range) { range } else { none }
-}
-
-internal spec fn DirtyArray.is_in_range(self, ticket: Ticket, position: Int) -> Bool {
-  @range_of(ticket) is some(range) and range.start <= position < range.end
-}
-
-// The position was dirty when this transfer was planned, and hasn't been since.
-spec fn DirtyArray.is_waiting_for(self, ticket: Ticket, position: Int) -> Bool {
-  found = @mirrors.get(ticket.mirror) else return false
-  @is_in_range(ticket, position)
-    and not found.ledger.dirty.has(position)
-    and found.ledger.carriers.get(position) == ticket.number
-}
-
-// The transfer has the position, but that has a newer carrier: a later transfer, or a change that
-// came from the mirror. So this one's value there may be old.
-spec fn DirtyArray.is_outdated(self, ticket: Ticket, position: Int) -> Bool {
-  found = @mirrors.get(ticket.mirror) else return false
-  @is_in_range(ticket, position)
-    and found.ledger.carriers.get(position) is some(carrier)
-    and ticket.number < carrier
-}
-
-internal spec fn DirtyArray.is_current(self, ticket: Ticket) -> Bool {
-  every position in 0..@items.size { not @is_outdated(ticket, position) }
-}
-
-// This transfer isn't under way any more, and the others are as they were.
-spec fn DirtyArray.has_ended(self, ticket: Ticket, before: DirtyArray<T>) -> Bool {
-  not @is_under_way(ticket) and every other: Ticket {
-    other == ticket
-      or (@range_of(other) == before.range_of(other)
-        and @is_current(other) == before.is_current(other))
-  }
-}
-
-spec fn DirtyArray.differs_only_in(self, mirror: MirrorId, before: DirtyArray<T>) -> Bool {
-  identical(@items, before.items) and every other: MirrorId {
-    other == mirror or identical(@mirrors.get(other), before.mirrors.get(other))
-  }
-}
-
-// The values that differ from the old items are stored, and dirty for every mirror. Nothing else
-// has changed.
-spec fn DirtyArray.has_written(self, start: Int, values: [T], before: DirtyArray<T>) -> Bool {
-  @has_stored(start, values, before)
-    and every mirror: MirrorId { @owes_changes_to(mirror, start, values, before) }
-}
-
-spec fn DirtyArray.has_stored(self, start: Int, values: [T], before: DirtyArray<T>) -> Bool {
-  @items.size == before.items.size and every position, item in @items {
-    is_changed = before.would_change(position, start, values)
-    identical(item, if is_changed { values[position - start] } else { before.items[position] })
-  }
-}
-
-spec fn DirtyArray.owes_changes_to(
-  self,
-  mirror: MirrorId,
-  start: Int,
-  values: [T],
-  before: DirtyArray<T>,
-) -> Bool {
-  @mirrors.has(mirror) == before.mirrors.has(mirror)
-    and if @mirrors.get(mirror) is some(now) and before.mirrors.get(mirror) is some(was) {
-      now.costs == was.costs
-        and now.ledger.has_same_transfers(was.ledger)
-        and every position in 0..@items.size {
-          now.ledger.dirty.has(position)
-            == (was.ledger.dirty.has(position) or before.would_change(position, start, values))
-        }
-    }
-}
-
-spec fn DirtyArray.would_change(self, position: Int, start: Int, values: [T]) -> Bool {
-  0 <= position < @items.size
-    and 0 <= position - start < values.size
-    and @items[position] != values[position - start]
-}
-
-// Each value that differs at a clean position is stored, and dirty for every other mirror. It stays
-// clean for this one, and outdates every transfer so far. Nothing changes at the other positions.
-spec fn DirtyArray.has_read(
-  self,
-  mirror: MirrorId,
-  start: Int,
-  values: [T],
-  before: DirtyArray<T>,
-) -> Bool {
-  @items.size == before.items.size and every position, item in @items {
-    if before.is_clean(mirror, position) and before.would_change(position, start, values) {
-      identical(item, values[position - start])
-        and @is_clean(mirror, position)
-        and @carrier_of(mirror, position) is some(carrier)
-        and not before.has_used_number(carrier)
-        and every other: MirrorId {
-          if other != mirror and @mirrors.has(other) {
-            @is_dirty(other, position)
-              and @carrier_of(other, position) == before.carrier_of(other, position)
-          }
-        }
-    } else {
-      @is_unchanged_at(position, before)
-    }
-  }
-}
-
-// No transfer has been put under way or ended, and no ticket can be issued again.
-spec fn DirtyArray.has_same_tickets(self, before: DirtyArray<T>) -> Bool {
-  every ticket: Ticket {
-    @range_of(ticket) == before.range_of(ticket)
-      and if before.has_used_number(ticket) { @has_used_number(ticket) }
-  }
-}
-
-// The position has the same item, and is dirty or waits for the same transfer for every mirror.
-internal spec fn DirtyArray.is_unchanged_at(self, position: Int, before: DirtyArray<T>) -> Bool {
-  identical(@items.get(position), before.items.get(position)) and every mirror: MirrorId {
-    @is_dirty(mirror, position) == before.is_dirty(mirror, position)
-      and @is_clean(mirror, position) == before.is_clean(mirror, position)
-      and @carrier_of(mirror, position) == before.carrier_of(mirror, position)
-  }
-}
-
-// This is the least that any cover of the dirty positions costs.
-spec fn DirtyArray.has_price(self, mirror: MirrorId, cost: Int) -> Bool {
-  found = @mirrors.get(mirror) else return false
-  ledger.is_least_cost(cost, found.ledger.dirty, found.costs)
-}
-
-// The budget is below 0, or something is dirty and it can't pay for a transfer of one item.
-spec fn DirtyArray.is_too_small(self, mirror: MirrorId, budget: Int) -> Bool {
-  costs = @costs_of(mirror) else return false
-  budget < 0
-    or (budget < costs.per_transfer + costs.per_item
-      and any position in 0..@items.size { @is_dirty(mirror, position) })
-}
-
-spec fn DirtyArray.is_taken(self, mirror: MirrorId, position: Int, after: DirtyArray<T>) -> Bool {
-  @is_dirty(mirror, position) and not after.is_dirty(mirror, position)
-}
-
-// The plan resumes at the first position in line that it left, or at 0 if it left none. It takes
-// the dirty positions that are ahead of that one, and sends nothing that isn't.
-spec fn DirtyArray.gives_front_to(
-  self,
-  mirror: MirrorId,
-  plan: Plan<T>,
-  after: DirtyArray<T>,
-) -> Bool {
-  start = @resume_point(mirror)
-  first_left = after.resume_point(mirror)
-  if plan.left == 0 { return first_left == 0 }
-  after.is_dirty(mirror, first_left)
-    and (every position in 0..@items.size {
-      after.is_dirty(mirror, position)
-        == (@is_dirty(mirror, position) and not line.is_ahead(position, first_left, start))
-    })
-    and every transfer in plan.transfers {
-      every position in transfer.start..transfer.start + transfer.values.size {
-        line.is_ahead(position, first_left, start)
-      }
-    }
-}
-
-// The plan is within the budget, and no ranges that had the next position in line too would be.
-spec fn DirtyArray.fills_budget(
-  self,
-  mirror: MirrorId,
-  plan: Plan<T>,
-  budget: Int,
-  after: DirtyArray<T>,
-) -> Bool {
-  was = @mirrors.get(mirror) else return false
-  now = after.mirrors.get(mirror) else return false
-  plan.cost <= budget and every other: List<Range> {
-    if plan.left > 0
-        and planner.are_short_enough(other, was.costs)
-        and ledger.covers_taken(other, was.ledger.dirty, now.ledger.dirty)
-        and planner.covers(other, after.resume_point(mirror)) {
-      planner.total_cost(other, was.costs) > budget
-    }
-  }
-}
-
-// The transfers carry the present values of all the positions taken, in order and within the limit.
-spec fn DirtyArray.is_served_by(
-  self,
-  mirror: MirrorId,
-  plan: Plan<T>,
-  after: DirtyArray<T>,
-) -> Bool {
-  found = @mirrors.get(mirror) else return false
-  (every transfer in plan.transfers {
-    1 <= transfer.values.size <= found.costs.max_length
-      and transfer.start + transfer.values.size <= @items.size
-      and identical(transfer.values, @items[transfer.start..transfer.start + transfer.values.size])
-  })
-    and (every j, later in plan.transfers {
-      every i in 0..j {
-        plan.transfers[i].start + plan.transfers[i].values.size <= later.start
-      }
-    })
-    and every position in 0..@items.size {
-      if @is_taken(mirror, position, after) {
-        any transfer in plan.transfers { 0 <= position - transfer.start < transfer.values.size }
-      }
-    }
-}
-
-// The plan costs what it says, and no ranges within the limit cover the positions taken for less.
-// Any that cost the same send more items, or else as many in no fewer transfers.
-spec fn DirtyArray.is_cheapest(
-  self,
-  mirror: MirrorId,
-  plan: Plan<T>,
-  after: DirtyArray<T>,
-) -> Bool {
-  found = @mirrors.get(mirror) else return false
-  now = after.mirrors.get(mirror) else return false
-  totals = Totals {
-    cost: plan.cost,
-    items: plan.transfers.sum(transfer => transfer.values.size),
-    transfers: plan.transfers.size,
-  }
-
-  plan.cost
-      == plan.transfers.sum(transfer => planner.transfer_cost(transfer.values.size, found.costs))
-    and every other: List<Range> {
-      if planner.are_short_enough(other, found.costs)
-          and ledger.covers_taken(other, found.ledger.dirty, now.ledger.dirty) {
-        plan.cost <= planner.total_cost(other, found.costs)
-          and totals.is_as_good_as(planner.totals_of(other, found.costs))
-      }
-    }
-}
-
-// The transfer starts and ends on dirty positions, and it only bridges a gap if that saves
-// something.
-spec fn DirtyArray.is_worth_sending(self, mirror: MirrorId, transfer: Transfer<T>) -> Bool {
-  found = @mirrors.get(mirror) else return false
-  end = transfer.start + transfer.values.size
-  @is_dirty(mirror, transfer.start)
-    and @is_dirty(mirror, end - 1)
-    and ledger.bridges_pay(transfer.start, end, found.ledger.dirty, found.costs)
-}
-
-// The transfer was planned for this mirror. While it's under way, the array knows its range, and
-// it has the present value of each position unless the array knows that it may not.
-internal spec fn DirtyArray.accounts_for(self, mirror: MirrorId, transfer: Transfer<T>) -> Bool {
-  found = @mirrors.get(mirror) else return false
-  transfer.ticket.mirror == mirror
-    and transfer.ticket.number < found.ledger.next_number
-    and if found.ledger.under_way.get(transfer.ticket.number) is some(range) {
-      range.start == transfer.start
-        and range.end == transfer.start + transfer.values.size
-        and range.end <= @items.size
-        and every position in range.start..range.end {
-          found.ledger.dirty.has(position)
-            or transfer.ticket.number < found.ledger.carriers[position]
-            or identical(transfer.values[position - range.start], @items[position])
-        }
-    }
-}
-
-// What last took the position from dirty. That's a planned transfer, or else a change that came
-// from the mirror, which is numbered like a transfer that has already arrived. So this can be a
-// ticket that nobody was given, as it also is before there has been either. Such a one is never
-// under way.
-internal spec fn DirtyArray.carrier_of(self, mirror: MirrorId, position: Int) -> Ticket? {
-  found = @mirrors.get(mirror) else return none
-  number = found.ledger.carriers.get(position) else return none
-  Ticket { mirror, number }
-}
-
-// The ticket's number has gone to a transfer or to a change from its mirror, so no later plan can
-// have it.
-internal spec fn DirtyArray.has_used_number(self, ticket: Ticket) -> Bool {
-  @mirrors.get(ticket.mirror) is some(found) and ticket.number < found.ledger.next_number
-}
-
-internal spec fn DirtyArray.has_mirror(self, mirror: MirrorId) -> Bool { @mirrors.has(mirror) }
-
-proof fn idle_means_no_numbers<T: Owned + Copy + Equal>(array: DirtyArray<T>, mirror: MirrorId) {
-  claim every number: Size {
-    array.is_under_way(Ticket { mirror, number })
-      == (array.mirrors.get(mirror) is some(found) and found.ledger.under_way.has(number))
-  }
 }

@@ -1,12 +1,19 @@
 // A user's program, which test/user.sh releases. A release only proves the package's claims that
 // the program depends on, so this makes every call, rests claims of its own on them, and has items
-// that aren't integers.
+// that aren't integers. Its claims name every term that the package offers.
 must only panic explicitly
 must terminate
 
 import dirtyarray { Costs, DirtyArray, MirrorId, Plan, Ticket }
 
 data Cell { label: Text, brightness: F64 }
+
+fn connect(edit board: DirtyArray<Cell>, costs: Costs) -> MirrorId {
+  claim board.costs_of(result) == costs and board.resume_point(result) == 0
+  claim board.is_idle(result) and not board.is_clean(result, 0)
+
+  board.add_mirror(costs)
+}
 
 fn send_all(edit board: DirtyArray<Cell>, mirror: MirrorId) -> List<Ticket> {
   claim every position in 0..board.items.size { not board.is_dirty(mirror, position) }
@@ -50,7 +57,7 @@ fn poll(edit board: DirtyArray<Cell>, mirror: MirrorId, cell: Cell) {
 
 fn main() {
   var board = DirtyArray.new(List.filled(8, Cell { label: "", brightness: 0.0 }))
-  sign = board.add_mirror(Costs { per_transfer: 2, per_item: 1, max_length: 4 })
+  sign = connect(edit board, Costs { per_transfer: 2, per_item: 1, max_length: 4 })
   board.set(0, Cell { label: "Leeds", brightness: 1.0 })
   board.write(6, [Cell { label: "York", brightness: 0.5 }])
   _ = price_after_sending(edit board, sign)
