@@ -304,10 +304,7 @@ pub fn DirtyArray.record_reading(edit self, mirror: MirrorId, start: Int, values
 pub fn DirtyArray.price(self, mirror: MirrorId) -> i128 fails Problem {
   claim never panics
   claim if @mirrors.has(mirror) { succeeds } else { fails :unknown_mirror }
-  claim if succeeds and (every position in 0..@items.size { not @is_dirty(mirror, position) }) {
-    result == 0
-  }
-
+  claim if succeeds and not @has_any_dirty(mirror) { result == 0 }
   claim if succeeds { @has_price(mirror, result) }
 
   found = @mirrors.get(mirror) else fail :unknown_mirror
@@ -331,146 +328,65 @@ pub fn DirtyArray.plan(edit self, mirror: MirrorId, budget: i128? = none) -> Pla
     succeeds
   }
 
-  claim @differs_only_in(mirror, before)
+  // The transfers are the cheapest that carry what's taken, and nothing is sent in vain.
   claim if succeeds {
-    before.is_served_by(mirror, result, self) and before.is_cheapest(mirror, result, self)
+    before.is_served_by(mirror, result, self)
+      and before.is_cheapest(mirror, result, self)
+      and every transfer in result.transfers { before.is_worth_sending(mirror, transfer) }
   }
 
   // It takes the front of the line: all of it, or as much as the budget can pay for.
-  claim if succeeds { before.gives_front_to(mirror, result, self) }
-  claim if succeeds and budget is some(limit) { before.fills_budget(mirror, result, limit, self) }
-  claim if budget is none {
-    every position in 0..@items.size { not @is_dirty(mirror, position) }
-  }
-
   claim if succeeds {
-    result.left == @count_dirty(mirror)
-      and (result.left == 0) == every position in 0..@items.size { not @is_dirty(mirror, position) }
+    before.gives_front_to(mirror, result, self) and @has_left(mirror, result)
   }
 
+  claim if succeeds and budget is some(limit) { before.fills_budget(mirror, result, limit, self) }
+  claim if succeeds and budget is none { result.left == 0 }
   claim if succeeds and result.left == 0 { before.has_price(mirror, result.cost) }
 
   // A link never stalls in silence.
-  claim if succeeds and (any position in 0..@items.size { before.is_dirty(mirror, position) }) {
-    result.transfers.size > 0
-  }
+  claim if succeeds and before.has_any_dirty(mirror) { result.transfers.size > 0 }
 
-  // Nothing is sent in vain.
-  claim if succeeds {
-    every transfer in result.transfers { before.is_worth_sending(mirror, transfer) }
-  }
-
-  // The positions that are taken, and only those, are put under way.
-  claim @mirrors.has(mirror) == before.mirrors.has(mirror)
-  claim every position in 0..@items.size {
-    (before.is_dirty(mirror, position) or not @is_dirty(mirror, position))
-      and @is_clean(mirror, position) == before.is_clean(mirror, position)
-  }
-
-  claim if succeeds {
-    every transfer in result.transfers {
-      @is_under_way(transfer.ticket) and @accounts_for(mirror, transfer)
-    }
-  }
-
-  // Each of them waits for the transfer that has it.
-  claim if succeeds {
-    every position in 0..@items.size {
-      if before.is_taken(mirror, position, self) {
-        any transfer in result.transfers { @is_waiting_for(transfer.ticket, position) }
-      }
-    }
-  }
-
-  // No transfer is outdated by another of the same plan.
-  claim if succeeds {
-    every transfer in result.transfers { @is_current(transfer.ticket) }
-  }
-
-  // Each transfer has a new ticket of its own, and no other ticket is put under way or dropped.
-  claim if succeeds {
-    (every j, later in result.transfers {
-      not before.is_under_way(later.ticket)
-        and every i in 0..j { result.transfers[i].ticket.number < later.ticket.number }
-    })
-      and every ticket: Ticket {
-        @is_under_way(ticket)
-          == (before.is_under_way(ticket)
-            or any transfer in result.transfers { transfer.ticket == ticket })
-      }
-  }
-
-  // Older transfers keep their ranges, and what isn't taken goes on waiting for the same one.
-  claim every ticket: Ticket {
-    if before.has_used_number(ticket) {
-      @has_used_number(ticket) and @range_of(ticket) == before.range_of(ticket)
-    }
-  }
-
-  claim every position in 0..@items.size {
-    if before.is_taken(mirror, position, self) {
-      @carrier_of(mirror, position) is some(carrier)
-        and @is_under_way(carrier)
-        and not before.has_used_number(carrier)
-    } else {
-      @carrier_of(mirror, position) == before.carrier_of(mirror, position)
-    }
-  }
-
-  claim every earlier: Transfer<T> {
-    if before.accounts_for(mirror, earlier) { @accounts_for(mirror, earlier) }
-  }
+  // What's taken is put under way with new tickets, and nothing else changes.
+  claim if succeeds { @awaits_taken(mirror, result, before) }
+  claim if succeeds { @has_new_tickets(mirror, result.transfers, before) }
+  claim @keeps_older_transfers(mirror, before) and @differs_only_in(mirror, before)
 
   edit found = @mirrors.get(mirror) else fail :unknown_mirror
   if budget is some(limit) and limit < found.ledger.least_budget(found.costs) {
     fail :budget_too_small
   }
 
-  spec was = found.ledger
   first_number = found.ledger.next_number
   cover = found.ledger.plan(found.costs, budget)
+  transfers = transfers_for(cover.ranges, @items, mirror, first_number)
+  proof tickets_follow_numbers(before, self, mirror, cover.ranges, transfers)
+  Plan { transfers, cost: cover.cost, left: found.ledger.dirty_count }
+}
+
+// Returns a transfer for each range, with a copy of its items. Their tickets are numbered in turn.
+fn transfers_for<T: Owned + Copy>(
+  ranges: [Range],
+  items: [T],
+  mirror: MirrorId,
+  first_number: Size,
+) -> List<Transfer<T>> {
+  proved require first_number + ranges.size <= 1 << 56
+  proved require every range in ranges { range.end <= items.size }
+  claim are_transfers_for(result, ranges, items, mirror, first_number)
+
   var transfers = List<Transfer<T>>()
-  for index, range in cover.ranges {
-    invariant transfers.size == index and every k, transfer in transfers {
-      transfer.ticket.mirror == mirror
-        and transfer.ticket.number == first_number + k
-        and transfer.start == cover.ranges[k].start
-        and identical(transfer.values, @items[cover.ranges[k].start..cover.ranges[k].end])
-    }
+  for index, range in ranges {
+    invariant are_transfers_for(transfers, ranges[..index], items, mirror, first_number)
 
     transfers.push(Transfer {
       ticket: Ticket { mirror, number: first_number + index },
       start: range.start,
-      values: copy @items[range.start..range.end],
+      values: copy items[range.start..range.end],
     })
   }
 
-  spec now = found.ledger
-  prove before.mirrors.has(mirror) and identical(before.mirrors[mirror].ledger, was)
-
-  prove every number: Size {
-    if number < first_number { now.under_way.get(number) == was.under_way.get(number) }
-  }
-
-  prove every position, carrier in now.carriers {
-    if was.dirty.has(position) and not now.dirty.has(position) {
-      0 <= carrier - first_number < transfers.size
-        and @is_waiting_for(transfers[carrier - first_number].ticket, position)
-    }
-  }
-
-  prove every k, range in cover.ranges {
-    every position in range.start..range.end { now.carriers[position] <= first_number + k }
-  }
-
-  prove every ticket: Ticket {
-    if @is_under_way(ticket) and not before.is_under_way(ticket) {
-      0 <= ticket.number - first_number < transfers.size
-        and transfers[ticket.number - first_number].ticket == ticket
-    }
-  }
-
-  Plan { transfers, cost: cover.cost, left: found.ledger.dirty_count }
+  transfers
 }
 
 // Records that a transfer has reached its mirror. If a later plan's transfer overtook it, report on
@@ -564,10 +480,7 @@ pub fn DirtyArray.is_up_to_date(self, mirror: MirrorId) -> Bool fails Problem {
     every position in 0..@items.size { @is_clean(mirror, position) }
   }
 
-  claim if succeeds {
-    result
-      == (@is_idle(mirror) and every position in 0..@items.size { not @is_dirty(mirror, position) })
-  }
+  claim if succeeds { result == (@is_idle(mirror) and not @has_any_dirty(mirror)) }
 
   found = @mirrors.get(mirror) else fail :unknown_mirror
   proof idle_means_no_numbers(self, mirror)

@@ -9,6 +9,10 @@ pub spec fn DirtyArray.is_dirty(self, mirror: MirrorId, position: Int) -> Bool {
   @mirrors.get(mirror) is some(found) and found.ledger.dirty.has(position)
 }
 
+spec fn DirtyArray.has_any_dirty(self, mirror: MirrorId) -> Bool {
+  any position in 0..@items.size { @is_dirty(mirror, position) }
+}
+
 pub spec fn DirtyArray.is_clean(self, mirror: MirrorId, position: Int) -> Bool {
   @mirrors.get(mirror) is some(found) and found.ledger.is_clean(position)
 }

@@ -10,9 +10,7 @@ spec fn DirtyArray.has_price(self, mirror: MirrorId, cost: Int) -> Bool {
 // The budget is below 0, or something is dirty and it can't pay for a transfer of one item.
 spec fn DirtyArray.is_too_small(self, mirror: MirrorId, budget: Int) -> Bool {
   costs = @costs_of(mirror) else return false
-  budget < 0
-    or (budget < costs.per_transfer + costs.per_item
-      and any position in 0..@items.size { @is_dirty(mirror, position) })
+  budget < 0 or (budget < costs.per_transfer + costs.per_item and @has_any_dirty(mirror))
 }
 
 spec fn DirtyArray.is_taken(self, mirror: MirrorId, position: Int, after: DirtyArray<T>) -> Bool {
@@ -121,5 +119,49 @@ spec fn DirtyArray.fills_budget(
         and planner.covers(other, after.resume_point(mirror)) {
       planner.total_cost(other, was.costs) > budget
     }
+  }
+}
+
+// The plan says how many positions are still dirty, so it says 0 just when none is.
+spec fn DirtyArray.has_left(self, mirror: MirrorId, plan: Plan<T>) -> Bool {
+  plan.left == @count_dirty(mirror) and (plan.left > 0) == @has_any_dirty(mirror)
+}
+
+// Each position that was taken waits for the transfer that has it, which is its new carrier. Every
+// other keeps its status and its carrier.
+spec fn DirtyArray.awaits_taken(
+  self,
+  mirror: MirrorId,
+  plan: Plan<T>,
+  before: DirtyArray<T>,
+) -> Bool {
+  every position in 0..@items.size {
+    (before.is_dirty(mirror, position) or not @is_dirty(mirror, position))
+      and @is_clean(mirror, position) == before.is_clean(mirror, position)
+      and if before.is_taken(mirror, position, self) {
+        (any transfer in plan.transfers { @is_waiting_for(transfer.ticket, position) })
+          and @carrier_of(mirror, position) is some(carrier)
+          and @is_under_way(carrier)
+          and not before.has_used_number(carrier)
+      } else {
+        @carrier_of(mirror, position) == before.carrier_of(mirror, position)
+      }
+  }
+}
+
+// These are the transfers of the ranges' items, with this mirror's numbers from `first_number` on.
+spec fn are_transfers_for<T: Owned + Copy>(
+  transfers: [Transfer<T>],
+  ranges: [Range],
+  items: [T],
+  mirror: MirrorId,
+  first_number: Int,
+) -> Bool {
+  transfers.size == ranges.size and every k, transfer in transfers {
+    transfer.ticket.mirror == mirror
+      and transfer.ticket.number == first_number + k
+      and transfer.start == ranges[k].start
+      and ranges[k].end <= items.size
+      and identical(transfer.values, items[ranges[k].start..ranges[k].end])
   }
 }

@@ -89,3 +89,35 @@ spec fn DirtyArray.has_ended(self, ticket: Ticket, before: DirtyArray<T>) -> Boo
         and @is_current(other) == before.is_current(other))
   }
 }
+
+// Each transfer has a new ticket of its own, and none is outdated by another. Those tickets are
+// under way, and no other has been put under way or dropped.
+spec fn DirtyArray.has_new_tickets(
+  self,
+  mirror: MirrorId,
+  transfers: [Transfer<T>],
+  before: DirtyArray<T>,
+) -> Bool {
+  (every j, transfer in transfers {
+    not before.is_under_way(transfer.ticket)
+      and (every i in 0..j { transfers[i].ticket.number < transfer.ticket.number })
+      and @accounts_for(mirror, transfer)
+      and @is_current(transfer.ticket)
+  })
+    and every ticket: Ticket {
+      @is_under_way(ticket)
+        == (before.is_under_way(ticket) or any transfer in transfers { transfer.ticket == ticket })
+    }
+}
+
+// Older transfers keep their numbers and ranges, and the array still accounts for their values.
+spec fn DirtyArray.keeps_older_transfers(self, mirror: MirrorId, before: DirtyArray<T>) -> Bool {
+  (every ticket: Ticket {
+    if before.has_used_number(ticket) {
+      @has_used_number(ticket) and @range_of(ticket) == before.range_of(ticket)
+    }
+  })
+    and every earlier: Transfer<T> {
+      if before.accounts_for(mirror, earlier) { @accounts_for(mirror, earlier) }
+    }
+}
