@@ -97,7 +97,8 @@ pub unique type DirtyArray<T: Owned + Copy + Equal> {
       }
     }
   }
-  // What's waiting to be sent isn't forgotten, unless you say that the device's own value wins.
+  // What's waiting to be sent isn't forgotten, unless you say that the device's own value wins. So
+  // a write made after a transfer was planned stays dirty when that transfer is acknowledged.
   claim every pub method except [plan, write_from, remove_mirror] {
     every id: MirrorId {
       every position in 0..@items.size {
@@ -156,8 +157,7 @@ pub fn DirtyArray.mark_all_dirty(edit self, mirror: MirrorId) fails Problem {
     every position in 0..@items.size { @is_dirty(mirror, position) }
   }
 
-  claim every ticket: Ticket { @range_of(ticket) == (old self).range_of(ticket) }
-  claim @differs_only_in(mirror, old self)
+  claim @has_same_tickets(old self) and @differs_only_in(mirror, old self)
 
   edit found = @mirrors.get(mirror) else fail :unknown_mirror
   found.ledger.mark_all_dirty()
@@ -167,7 +167,7 @@ pub fn DirtyArray.mark_all_dirty(edit self, mirror: MirrorId) fails Problem {
 pub fn DirtyArray.set(edit self, position: Int, take value: T) fails Problem {
   claim never panics
   claim if 0 <= position < old @items.size { succeeds } else { fails :out_of_range }
-  claim if fails or (old @items)[position] == old value { identical(self, old self) }
+  claim if succeeds and (old @items)[position] == old value { identical(self, old self) }
   claim if succeeds { @has_written(position, [old value], old self) }
 
   if not 0 <= position < @items.size { fail :out_of_range }
@@ -181,7 +181,7 @@ pub fn DirtyArray.set(edit self, position: Int, take value: T) fails Problem {
 pub fn DirtyArray.write(edit self, start: Int, values: [T]) fails Problem {
   claim never panics
   claim if 0 <= start <= old @items.size - values.size { succeeds } else { fails :out_of_range }
-  claim if fails { identical(self, old self) } else { @has_written(start, values, old self) }
+  claim if succeeds { @has_written(start, values, old self) }
 
   if not 0 <= start <= @items.size - values.size { fail :out_of_range }
   for offset, value in values { @set(start + offset, value) }
@@ -207,40 +207,11 @@ pub fn DirtyArray.write_from(edit self, mirror: MirrorId, start: Int, values: [T
   }
 
   // The values are stored, and owed to every other mirror, just as by `write`.
-  claim if succeeds {
-    @has_stored(start, values, before) and every other: MirrorId {
-      other == mirror or @owes_changes_to(other, start, values, before)
-    }
-  }
+  claim if succeeds { @has_written_for_others(mirror, start, values, before) }
 
   // Nothing becomes dirty for this mirror, and just these positions stop being so.
-  claim if succeeds {
-    every position in 0..@items.size {
-      @is_dirty(mirror, position)
-        == (before.is_dirty(mirror, position) and not 0 <= position - start < values.size)
-    }
-  }
-
-  claim every ticket: Ticket { @range_of(ticket) == before.range_of(ticket) }
-  claim every ticket: Ticket {
-    if before.has_used_number(ticket) { @has_used_number(ticket) }
-  }
-
-  // A value that the mirror wasn't known to have is clean, and outdates every transfer so far. The
-  // other positions go on waiting for the same transfers.
-  claim if succeeds {
-    every position in 0..@items.size {
-      is_news = 0 <= position - start < values.size
-        and (before.is_dirty(mirror, position) or before.would_change(position, start, values))
-      if is_news {
-        @is_clean(mirror, position)
-          and @carrier_of(mirror, position) is some(carrier)
-          and not before.has_used_number(carrier)
-      } else {
-        @carrier_of(mirror, position) == before.carrier_of(mirror, position)
-      }
-    }
-  }
+  claim if succeeds { @has_adopted(mirror, start, values, before) }
+  claim @has_same_tickets(before)
 
   if not @mirrors.has(mirror) { fail :unknown_mirror }
   @write(start, values)
@@ -278,14 +249,13 @@ pub fn DirtyArray.record_reading(edit self, mirror: MirrorId, start: Int, values
       and @is_clean(mirror, position) == before.is_clean(mirror, position)
   }
 
+  // Each value that differs at a clean position is stored, and owed to every other mirror.
   claim if succeeds { @has_read(mirror, start, values, before) }
   claim @has_same_tickets(before)
 
   // Reading the whole of a device that's up to date is an ordinary write for every other mirror.
   claim if succeeds and (every position in 0..@items.size { before.is_clean(mirror, position) }) {
-    @has_stored(start, values, before) and every other: MirrorId {
-      other == mirror or @owes_changes_to(other, start, values, before)
-    }
+    @has_written_for_others(mirror, start, values, before)
   }
 
   if not @mirrors.has(mirror) { fail :unknown_mirror }
@@ -336,10 +306,8 @@ pub fn DirtyArray.plan(edit self, mirror: MirrorId, budget: i128? = none) -> Pla
   }
 
   // It takes the front of the line: all of it, or as much as the budget can pay for.
-  claim if succeeds {
-    before.gives_front_to(mirror, result, self) and @has_left(mirror, result)
-  }
-
+  claim if succeeds { before.gives_front_to(mirror, result, self) }
+  claim if succeeds { @has_left(mirror, result) }
   claim if succeeds and budget is some(limit) { before.fills_budget(mirror, result, limit, self) }
   claim if succeeds and budget is none { result.left == 0 }
   claim if succeeds and result.left == 0 { before.has_price(mirror, result.cost) }
@@ -402,11 +370,6 @@ pub fn DirtyArray.acknowledge(edit self, ticket: Ticket) fails Problem {
 
   claim @has_ended(ticket, before) and @differs_only_in(ticket.mirror, before)
 
-  // A write made after the transfer was planned stays dirty.
-  claim every position in 0..@items.size {
-    if before.is_dirty(ticket.mirror, position) { @is_dirty(ticket.mirror, position) }
-  }
-
   // What was waiting for this transfer becomes clean. Nothing else changes, except that a clean
   // position becomes dirty if the transfer may have put an older value there.
   claim every position in 0..@items.size {
@@ -433,9 +396,6 @@ pub fn DirtyArray.report_failure(edit self, ticket: Ticket) fails Problem {
   }
 
   claim @has_ended(ticket, before) and @differs_only_in(ticket.mirror, before)
-  claim if before.range_of(ticket) is some(range) {
-    every position in range.start..range.end { not @is_clean(ticket.mirror, position) }
-  }
 
   // Its range becomes dirty, apart from what's waiting for a later transfer. Nothing else changes.
   claim every position in 0..@items.size {
@@ -455,6 +415,7 @@ fn DirtyArray.report(edit self, ticket: Ticket, outcome: Outcome) fails Problem 
   if not found.ledger.report(ticket.number, outcome) { fail :not_under_way }
 }
 
+// Says whether the position is dirty, under way or clean for this mirror.
 pub fn DirtyArray.status(self, mirror: MirrorId, position: Int) -> Status fails Problem {
   claim never panics
   claim succeeds == (@mirrors.has(mirror) and 0 <= position < @items.size)

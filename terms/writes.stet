@@ -8,6 +8,19 @@ spec fn DirtyArray.has_written(self, start: Int, values: [T], before: DirtyArray
     and every mirror: MirrorId { @owes_changes_to(mirror, start, values, before) }
 }
 
+// The same, but this says nothing of the mirror that the values came from.
+spec fn DirtyArray.has_written_for_others(
+  self,
+  mirror: MirrorId,
+  start: Int,
+  values: [T],
+  before: DirtyArray<T>,
+) -> Bool {
+  @has_stored(start, values, before) and every other: MirrorId {
+    other == mirror or @owes_changes_to(other, start, values, before)
+  }
+}
+
 spec fn DirtyArray.has_stored(self, start: Int, values: [T], before: DirtyArray<T>) -> Bool {
   @items.size == before.items.size and every position, item in @items {
     is_changed = before.would_change(position, start, values)
@@ -37,6 +50,30 @@ spec fn DirtyArray.would_change(self, position: Int, start: Int, values: [T]) ->
   0 <= position < @items.size
     and 0 <= position - start < values.size
     and @items[position] != values[position - start]
+}
+
+// None of these positions is dirty for the mirror, and the rest are dirty just if they were. A
+// value that it wasn't known to have is clean, and outdates every transfer so far. The other
+// positions go on waiting for the same transfers.
+spec fn DirtyArray.has_adopted(
+  self,
+  mirror: MirrorId,
+  start: Int,
+  values: [T],
+  before: DirtyArray<T>,
+) -> Bool {
+  every position in 0..@items.size {
+    is_given = 0 <= position - start < values.size
+    was_dirty = before.is_dirty(mirror, position)
+    @is_dirty(mirror, position) == (was_dirty and not is_given)
+      and if is_given and (was_dirty or before.would_change(position, start, values)) {
+        @is_clean(mirror, position)
+          and @carrier_of(mirror, position) is some(carrier)
+          and not before.has_used_number(carrier)
+      } else {
+        @carrier_of(mirror, position) == before.carrier_of(mirror, position)
+      }
+  }
 }
 
 // Each value that differs at a clean position is stored, and dirty for every other mirror. It stays
