@@ -418,8 +418,6 @@ pub fn Ledger.report(edit self, number: Size, outcome: Outcome) -> Bool {
 
   range = @under_way.swap_remove(number) else return false
   for position in range.start..range.end {
-    // The count keeps up with each position that's dirtied.
-    invariant @dirty_count == count_below(@dirty, @carriers.size)
     invariant every n: Int {
       @dirty.has(n)
         == (before.dirty.has(n)
@@ -435,11 +433,7 @@ pub fn Ledger.report(edit self, number: Size, outcome: Outcome) -> Bool {
     // right. An older one may have arrived already, so it's no help.
     carrier = @carriers[position]
     may_be_wrong = if number < carrier { not @under_way.has(carrier) } else { outcome == :failed }
-    if not may_be_wrong { continue }
-    spec counted = @dirty
-    is_new = @dirty.add(position)
-    proof count_changes_by_one(counted, @dirty, position, @carriers.size)
-    @dirty_count += Int(is_new)
+    if may_be_wrong { @mark_dirty(position) }
   }
 
   true
