@@ -333,7 +333,8 @@ pub fn DirtyArray.plan(edit self, mirror: MirrorId, budget: i128? = none) -> Pla
 }
 
 // Returns a transfer for each range, with a copy of its items. Their tickets are numbered in turn.
-fn transfers_for<T: Owned + Copy>(
+// Without `inline`, a plan runs about 1% more instructions.
+inline fn transfers_for<T: Owned + Copy>(
   ranges: [Range],
   items: [T],
   mirror: MirrorId,
