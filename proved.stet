@@ -2,31 +2,45 @@
 import ./dirtyarray { Costs, DirtyArray, MirrorId, Plan, Ticket, Transfer }
 import ./line
 
-// Everything that can happen to an array while it has a mirror. A `which` picks any transfer that
-// was ever planned for the mirror, so they arrive in any order. Each is reported on at any time
-// after that, and maybe twice. One that's lost is garbled with the value that was there.
-pub type Step =
+// Every call that can change an array, with any mirror's id and any ticket. A new call goes here
+// and in `make_call`, and the arguments about a device and about waiting then have to hold for it
+// too.
+pub type Call =
+  | add_mirror(costs: Costs, is_up_to_date: Bool)
+  | remove_mirror(MirrorId)
+  | mark_all_dirty(MirrorId)
   | set(position: Int, value: Int)
   | write(start: Int, values: List<Int>)
-  | change_itself(start: Int, values: List<Int>)
-  | be_read(start: Int, values: List<Int>)
-  | plan(budget: i128?)
-  | deliver(which: Int)
-  | garble(which: Int, garbage: Int)
-  | report(which: Int)
-  | restart(garbage: Int)
-  | other(OtherStep)
-
-// The same calls, for the array's other mirrors.
-pub type OtherStep =
-  | add(costs: Costs, is_up_to_date: Bool)
   | write_from(MirrorId, start: Int, values: List<Int>)
   | record_reading(MirrorId, start: Int, values: List<Int>)
   | plan(MirrorId, budget: i128?)
   | acknowledge(Ticket)
   | report_failure(Ticket)
-  | restart(MirrorId)
-  | remove(MirrorId)
+
+fn make_call(edit array: DirtyArray<Int>, call: Call) {
+  match call {
+    :add_mirror(costs, is_up_to_date) => _ = array.add_mirror(costs, is_up_to_date)
+    :remove_mirror(mirror) => array.remove_mirror(mirror)
+    :mark_all_dirty(mirror) => array.mark_all_dirty(mirror)
+    :set(position, value) => array.set(position, value)
+    :write(start, values) => array.write(start, values)
+    :write_from(mirror, start, values) => array.write_from(mirror, start, values)
+    :record_reading(mirror, start, values) => array.record_reading(mirror, start, values)
+    :plan(mirror, budget) => _ = array.plan(mirror, budget)
+    :acknowledge(ticket) => array.acknowledge(ticket)
+    :report_failure(ticket) => array.report_failure(ticket)
+  }
+}
+
+// Everything that can happen while an array has a mirror. A `which` picks any transfer that was
+// ever planned for the mirror, so they arrive in any order. Each is reported on at any time after
+// that, and maybe twice. One that's lost is garbled with the value that was there.
+pub type Step =
+  | call(Call)
+  | deliver(which: Int)
+  | garble(which: Int, garbage: Int)
+  | report(which: Int)
+  | restart(garbage: Int)
 
 // A device, of which we watch one position. It keeps every transfer that was planned for it.
 pub data Device {
@@ -119,31 +133,32 @@ fn take_step(edit array: DirtyArray<Int>, edit device: Device, step: Step) {
   claim is_tracked(array, device) and device.is_same_as(old device)
 
   match step {
-    :set(position, value) => set(edit array, device, position, value)
-    :write(start, values) => write(edit array, device, start, values)
-    :change_itself(start, values) => change_itself(edit array, edit device, start, values)
-    :be_read(start, values) => be_read(edit array, edit device, start, values)
-    :plan(budget) => plan(edit array, edit device, budget)
+    :call(call) => follow_call(edit array, edit device, call)
     :deliver(which) => arrive(array, edit device, which, none)
     :garble(which, garbage) => arrive(array, edit device, which, garbage)
     :report(which) => report(edit array, device, which)
     :restart(garbage) => restart(edit array, edit device, garbage)
-    :other(change) => change_other(edit array, device, change)
   }
 }
 
-fn set(edit array: DirtyArray<Int>, device: Device, position: Int, value: Int) {
+// Makes the call, along with whatever it means for the device.
+fn follow_call(edit array: DirtyArray<Int>, edit device: Device, call: Call) {
   proved require is_tracked(array, device)
-  claim is_tracked(array, device)
+  claim is_tracked(array, device) and device.is_same_as(old device) by { cases call }
 
-  array.set(position, value)
-}
+  own = device.mirror
+  match call {
+    :write_from(mirror, start, values) if mirror == own =>
+      change_itself(edit array, edit device, start, values)
+    :record_reading(mirror, start, values) if mirror == own =>
+      be_read(edit array, edit device, start, values)
+    :plan(mirror, budget) if mirror == own => plan(edit array, edit device, budget)
 
-fn write(edit array: DirtyArray<Int>, device: Device, start: Int, values: [Int]) {
-  proved require is_tracked(array, device)
-  claim is_tracked(array, device)
-
-  array.write(start, values)
+    // Its transfers are only reported on truthfully, by the step `:report`, and its mirror stays.
+    :acknowledge(ticket) | :report_failure(ticket) if ticket.mirror == own => {}
+    :remove_mirror(mirror) if mirror == own => {}
+    else => make_call(edit array, call)
+  }
 }
 
 // The device can do this at any time, even with transfers on their way to it or not reported on.
@@ -222,26 +237,6 @@ fn restart(edit array: DirtyArray<Int>, edit device: Device, garbage: Int) {
 
   device.held = garbage
   array.mark_all_dirty(device.mirror)
-}
-
-fn change_other(edit array: DirtyArray<Int>, device: Device, change: OtherStep) {
-  proved require is_tracked(array, device)
-  claim is_tracked(array, device)
-
-  match change {
-    :add(costs, is_up_to_date) => _ = array.add_mirror(costs, is_up_to_date)
-    :write_from(other, start, values) => if other != device.mirror {
-      array.write_from(other, start, values)
-    }
-    :record_reading(other, start, values) => if other != device.mirror {
-      array.record_reading(other, start, values)
-    }
-    :plan(other, budget) => if other != device.mirror { _ = array.plan(other, budget) }
-    :acknowledge(ticket) => if ticket.mirror != device.mirror { array.acknowledge(ticket) }
-    :report_failure(ticket) => if ticket.mirror != device.mirror { array.report_failure(ticket) }
-    :restart(other) => if other != device.mirror { array.mark_all_dirty(other) }
-    :remove(other) => if other != device.mirror { array.remove_mirror(other) }
-  }
 }
 
 // Whatever has happened before, a mirror catches up once the transfers under way have ended, in
@@ -327,19 +322,6 @@ pub fn price_then_plan_within(edit array: DirtyArray<Int>, mirror: MirrorId, bud
   plan.left == 0 and plan.cost == price
 }
 
-// Every call that can be made while a position waits. A ticket can be any, of any mirror.
-pub type Call =
-  | set(position: Int, value: Int)
-  | write(start: Int, values: List<Int>)
-  | write_from(MirrorId, start: Int, values: List<Int>)
-  | record_reading(MirrorId, start: Int, values: List<Int>)
-  | plan(MirrorId, budget: i128?)
-  | acknowledge(Ticket)
-  | report_failure(Ticket)
-  | restart(MirrorId)
-  | add(costs: Costs, is_up_to_date: Bool)
-  | remove(MirrorId)
-
 // How many plans have passed a position over, and how many of them sent the one that we watch.
 pub data Wait { plans: Size = 0, sendings: Size = 0, is_over: Bool = false }
 
@@ -367,7 +349,7 @@ pub fn wait_through(
       wait = take_turn(edit array, mirror, position, watched, wait, budget) catch _ { continue }
       if wait.is_over { break }
     } else {
-      make_call(edit array, mirror, position, call) catch _ {}
+      call_meanwhile(edit array, mirror, position, call) catch _ {}
     }
   }
 
@@ -428,24 +410,15 @@ fn sends(plan: Plan<Int>, position: Size) -> Bool {
 
 // Makes any call, other than one that plans for this mirror, removes it or writes this position
 // from it.
-fn make_call(edit array: DirtyArray<Int>, mirror: MirrorId, position: Size, call: Call) {
+fn call_meanwhile(edit array: DirtyArray<Int>, mirror: MirrorId, position: Size, call: Call) {
   proved require position < array.items.size and array.is_dirty(mirror, position)
   claim array.items.size == old array.items.size and array.is_dirty(mirror, position)
   claim array.resume_point(mirror) == (old array).resume_point(mirror)
 
   match call {
-    :set(at, value) => array.set(at, value)
-    :write(start, values) => array.write(start, values)
-    :write_from(source, start, values) => if source != mirror
-        or not start <= position < i128(start) + values.size {
-      array.write_from(source, start, values)
-    }
-    :record_reading(source, start, values) => array.record_reading(source, start, values)
-    :plan(other, budget) => if other != mirror { _ = array.plan(other, budget) }
-    :acknowledge(ticket) => array.acknowledge(ticket)
-    :report_failure(ticket) => array.report_failure(ticket)
-    :restart(any_mirror) => array.mark_all_dirty(any_mirror)
-    :add(costs, is_up_to_date) => _ = array.add_mirror(costs, is_up_to_date)
-    :remove(other) => if other != mirror { array.remove_mirror(other) }
+    :plan(own, _) | :remove_mirror(own) if own == mirror => {}
+    :write_from(own, start, values)
+      if own == mirror and 0 <= position - i128(start) < values.size => {}
+    else => make_call(edit array, call)
   }
 }
