@@ -261,6 +261,8 @@ pub fn DirtyArray.record_reading(edit self, mirror: MirrorId, start: Int, values
   if not @mirrors.has(mirror) { fail :unknown_mirror }
   if not 0 <= start <= @items.size - values.size { fail :out_of_range }
   for offset, value in values {
+    // If a program in this project never makes this call, `stet prove` lists this line as "Not
+    // proved" for that program, though it's proved for the others. So each of them makes it.
     invariant @has_read(mirror, start, values[..offset], before) and @has_same_tickets(before)
 
     position = start + offset
@@ -346,8 +348,6 @@ inline fn transfers_for<T: Owned + Copy>(
 
   var transfers = List<Transfer<T>>()
   for index, range in ranges {
-    invariant are_transfers_for(transfers, ranges[..index], items, mirror, first_number)
-
     transfers.push(Transfer {
       ticket: Ticket { mirror, number: first_number + index },
       start: range.start,

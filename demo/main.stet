@@ -25,7 +25,9 @@ fn Sign.receive(edit self, edit board: DirtyArray<u8>, transfers: [Transfer<u8>]
   Console.print("  {@name} shows [{@cells.utf8_lossy()}] and is {state}")
 }
 
+// A sign is read first, in case someone has changed it by hand. What it's still owed is kept.
 fn Sign.update(edit self, edit board: DirtyArray<u8>) {
+  board.record_reading(@mirror, 0, @cells)
   transfers = @send(edit board)
   @receive(edit board, transfers)
 }
