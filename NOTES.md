@@ -4,7 +4,8 @@
 
 ### What a mirror is owed
 1. A mirror that's called up to date holds exactly what the array holds, with any mix of plans,
-   within the duties and limits in README.md.
+   apart from a change of the device's own that no write from it or reading has taken yet. That takes
+   for granted the caller's duties in README.md, and that no transfer arrives twice.
 2. Writing an equal value dirties nothing.
 3. A write made after a transfer was planned stays dirty when that transfer is acknowledged. If it
    came from that mirror, even by a reading, and the transfer may have overwritten it, it becomes
@@ -52,5 +53,3 @@
 - A value that's changed and then changed back is still dirty.
 - If `write_from` gives the value that the array has, at a position that isn't dirty for that mirror,
   nothing changes. So a position that's under way stays so.
-- `add_mirror`, `plan`, `write_from` and `record_reading` panic once 2^56 numbers have been used, so a
-  `must not panic` program can't use the package.

@@ -14,18 +14,17 @@ grep -qF 'has 1 call of `panic`. ' added.txt || { cat added.txt; exit 1; }
 echo '  may use Random.below' >> package.stet
 example() { awk -v n="$1" '/^```/ { fences += 1; next } fences == 2 * n - 1' "$package/README.md"; }
 
-# The later examples are other mains for the first.
+# The second example borrows the first one's import and `send`. The others run as they're shown.
 { example 1 | sed '/^fn main/,$d'; example 2; } > src/main.stet
 stet run src/main.stet > printed.txt
 printf '0: [1, 1, 1, 1]\n4: [2, 2]\n30: [9]\n' | diff - printed.txt
 
-{ example 1 | sed '/^fn main/,$d'; example 3; } > src/main.stet
+example 3 > src/main.stet
 stet run src/main.stet > printed.txt
-printf '[0, 7, 0, 0, 0, 0, 0, 5]\n1: [7]\n' | diff - printed.txt
-
-{ example 1 | grep '^import'; example 4; } > src/main.stet
-stet run src/main.stet > printed.txt
-echo 'desk 0, screen 6' | diff - printed.txt
+diff - printed.txt <<'END'
+[0, 7, 0, 0, 0, 0, 0, 5]: desk 5, screen 10
+[0, 3, 0, 0, 0, 0, 0, 5]: desk 0, screen 10
+END
 
 example 1 > src/main.stet
 stet run src/main.stet > printed.txt
